@@ -1,0 +1,38 @@
+// The tables.
+import server/db
+import server/idempotency_sql
+
+pub type Migrations {}
+
+// At startup the server runs any of these that it hasn't run before. To change a table, add a step
+// at the end, and never edit one that has run.
+pub Migrations is db.Schema {
+  steps = [
+    db.app_id("ccc801e3f9d7d246"),
+    idempotency_sql.create_table,
+    db.step(
+      "create_account",
+      """
+        create table account (
+          id bigserial primary key,
+          name text not null,
+          role text not null,
+          token_hash bytea unique);
+        insert into account (name, role) values ('admin', 'staff')
+        """,
+    ),
+    db.step(
+      "create_product",
+      """
+        create table product (
+          sku text collate "C" primary key,
+          name text not null,
+          material text not null,
+          unit text not null check (unit in ('m2', 'm', 'piece')),
+          pack_size numeric(13, 4) not null check (pack_size > 0),
+          price numeric(10, 2) not null check (price >= 0),
+          constraint whole_pieces check (unit <> 'piece' or pack_size = trunc(pack_size)))
+        """,
+    ),
+  ]
+}

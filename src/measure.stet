@@ -1,0 +1,16 @@
+// Units, quantities and money. All of them are exact decimals.
+import json { Json }
+import sql { Row }
+
+// There's one unit of each kind: area, length and count.
+pub type Unit = m2 | m | piece
+pub Unit is Json
+pub Unit is Row
+
+// Four places are enough for a sheet of 1.22 m by 2.44 m, which covers 2.9768 square meters.
+pub type Amount = Decimal(4)
+pub type Quantity = Amount where 0 <= it <= 100_000_000
+pub type PackSize = Amount where 0 < it <= 100_000_000
+
+pub type Money = Decimal(2)
+pub type Price = Money where 0 <= it <= 10_000_000
