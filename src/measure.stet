@@ -2,8 +2,14 @@
 import json { Json }
 import sql { Row }
 
-// There's one unit of each kind: area, length and count.
-pub type Unit = m2 | m | piece
+// There's one unit of each kind: area, length and count. A quantity needed is a multiple of its
+// unit's `step`.
+pub table Unit | step: PackSize {
+  m2 | 0.0001
+  m | 0.0001
+  piece | 1
+}
+
 pub Unit is Json
 pub Unit is Row
 
