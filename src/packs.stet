@@ -1,0 +1,99 @@
+// Chooses the packs for one material.
+import ./measure { Quantity, Unit }
+import ./product { Product, material_key }
+
+pub data Purchase { product: Product, packs: Size }
+
+pub type Refusal = no_product
+
+// How much the purchases hold, in ten-thousandths of their unit.
+pub spec fn covered(purchases: [Purchase]) -> Int {
+  purchases.sum(purchase => purchase.packs * purchase.product.pack_size.units)
+}
+
+// Taking away any one pack would leave less than is needed.
+pub spec fn has_no_spare(purchases: [Purchase], needed: Quantity) -> Bool {
+  every purchase in purchases {
+    purchase.packs >= 1 and covered(purchases) - purchase.product.pack_size.units < needed.units
+  }
+}
+
+pub fn supplies(product: Product, material: Str, unit: Unit) -> Bool {
+  product.unit == unit and material_key(product.material) == material_key(material)
+}
+
+// Returns packs from `catalog` that cover the quantity needed.
+pub fn choose(catalog: [Product], material: Str, unit: Unit, needed: Quantity) -> List<Purchase> {
+  claim if succeeds {
+    covered(result) >= needed.units and has_no_spare(result, needed)
+  }
+
+  claim if succeeds {
+    every purchase in result {
+      catalog.has(purchase.product)
+        and purchase.product.unit == unit
+        and material_key(purchase.product.material) == material_key(material)
+    }
+  }
+
+  if needed == 0 { return [] }
+  var offers = catalog.filter(product => supplies(product, material, unit))
+  if offers.is_empty() { fail Refusal.no_product }
+  offers.sort_with((a, b) => a.is_better_value_than(b))
+  fit(offers, List.filled(offers.size, 0), needed)
+}
+
+// Starts from `counts` packs of each offer, adds packs of the first until there's enough, and takes
+// out any that are spare. So whatever the counts are, the result is neither short nor wasteful.
+fn fit(offers: [Product], counts: [Size], needed: Quantity) -> List<Purchase> {
+  require 1 <= offers.size == counts.size
+  claim covered(result) >= needed.units and has_no_spare(result, needed)
+  claim every purchase in result { offers.has(purchase.product) }
+
+  var purchases = List<Purchase>(), total = 0
+  for at in 0..offers.size {
+    invariant total == covered(purchases)
+
+    purchases.push(Purchase { product: offers[at], packs: counts[at] })
+    total += counts[at] * offers[at].pack_size.units
+  }
+
+  if total < needed.units {
+    size = offers[0].pack_size.units
+    more = (needed.units - total).ceil_div(size)
+    purchases[0].packs += more
+    total += more * size
+  }
+
+  without_spares(purchases, total - needed.units)
+}
+
+// Takes out packs that hold up to `surplus` in all, until none of those left would fit in the rest.
+fn without_spares(purchases: [Purchase], surplus: Size) -> List<Purchase> {
+  spec least = covered(purchases) - surplus
+  claim covered(result) >= least
+  claim every purchase in result {
+    purchase.packs >= 1 and covered(result) - purchase.product.pack_size.units < least
+  }
+
+  claim every purchase in result {
+    any given in purchases { given.product == purchase.product }
+  }
+
+  var kept = List<Purchase>(), left: Int = surplus
+  for at, purchase in purchases {
+    invariant left >= 0 and covered(kept) - left == covered(purchases[..at]) - surplus
+    invariant every earlier in kept {
+      earlier.packs >= 1 and earlier.product.pack_size.units > left
+    }
+
+    size = purchase.product.pack_size.units
+    spare = min(purchase.packs, left / size)
+    left -= spare * size
+    if spare < purchase.packs {
+      kept.push(Purchase { ..purchase, packs: purchase.packs - spare })
+    }
+  }
+
+  kept
+}
