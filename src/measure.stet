@@ -5,9 +5,9 @@ import sql { Row }
 // There's one unit of each kind: area, length and count. A quantity needed is a multiple of its
 // unit's `step`.
 pub table Unit | step: PackSize {
-  m2 | 0.0001
-  m | 0.0001
-  piece | 1
+  m2           | 0.0001
+  m            | 0.0001
+  piece        | 1
 }
 
 pub Unit is Json

@@ -1,10 +1,11 @@
 // Chooses the packs for one material.
+import ./cheapest { Pack }
 import ./measure { Quantity, Unit }
 import ./product { Product, material_key }
 
 pub data Purchase { product: Product, packs: Size }
 
-pub type Refusal = no_product
+pub type Refusal = no_product | too_many_mixes
 
 // How much the purchases hold, in ten-thousandths of their unit.
 pub spec fn covered(purchases: [Purchase]) -> Int {
@@ -22,7 +23,7 @@ pub fn supplies(product: Product, material: Str, unit: Unit) -> Bool {
   product.unit == unit and material_key(product.material) == material_key(material)
 }
 
-// Returns packs from `catalog` that cover the quantity needed.
+// Returns the cheapest mix of packs from `catalog` that covers the quantity needed.
 pub fn choose(catalog: [Product], material: Str, unit: Unit, needed: Quantity) -> List<Purchase> {
   claim if succeeds {
     covered(result) >= needed.units and has_no_spare(result, needed)
@@ -40,7 +41,9 @@ pub fn choose(catalog: [Product], material: Str, unit: Unit, needed: Quantity) -
   var offers = catalog.filter(product => supplies(product, material, unit))
   if offers.is_empty() { fail Refusal.no_product }
   offers.sort_with((a, b) => a.is_better_value_than(b))
-  fit(offers, List.filled(offers.size, 0), needed)
+  packs = offers.map(offer => Pack { size: offer.pack_size.units, price: offer.price.units })
+  extras = cheapest.count_extras(packs, needed.units) catch _ { fail Refusal.too_many_mixes }
+  fit(offers, extras, needed)
 }
 
 // Starts from `counts` packs of each offer, adds packs of the first until there's enough, and takes
