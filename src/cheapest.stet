@@ -67,19 +67,14 @@ fn useful_extras(packs: [Pack]) -> List<Extra> {
 
 // A set of extras, which is the set at `parent` and one of the extra at `last`. Only extras up to
 // `last` are added to it, so that no set is listed in two orders.
-data ExtraSet { size: Int, parent: Size, last: Size }
+data ExtraSet { size: Int, parent: Size, last: Int }
 
-// Returns how many of each pack to buy besides the filler, which has to be the first.
-pub fn count_extras(packs: [Pack], needed: Size, most_tries: Size = max_tries) -> List<Size> {
-  require packs.size >= 1
-  claim if succeeds { result.size == packs.size }
+// Returns how many of each pack to buy. The first is the filler, and can't be free.
+fn search(packs: [Pack], needed: Size, most_tries: Size) -> List<Size> {
+  require packs.size >= 1 and packs[0].price >= 1
 
-  var counts = List.filled(packs.size, Size(0))
   filler = packs[0]
-  if filler.price == 0 { return counts }
   extras = useful_extras(packs)
-  if extras.is_empty() { return counts }
-
   var frontier = Frontier { filler }
   var kept = List<ExtraSet>()
   var waiting = SortedMap<Int, ExtraSet>()  // For each price, the largest set that costs that.
@@ -110,10 +105,64 @@ pub fn count_extras(packs: [Pack], needed: Size, most_tries: Size = max_tries) -
     }
   }
 
+  var counts = List.filled(packs.size, Size(0))
+  counts[0] = max(needed - kept[best].size, 0).ceil_div(filler.size)
   while best != 0 {
     counts[extras[kept[best].last].at] += 1
     best = kept[best].parent
   }
 
+  counts
+}
+
+// Whether some cheapest mix has as many of the first pack as fit in what's needed. That's so if its
+// discount on the next best price per unit would pay for one of that next pack, as a pallet's does.
+fn is_plainly_best(packs: [Pack], needed: Size) -> Bool {
+  (first, next) = (packs[0], packs.get(1) else return true)
+  first.size > needed
+    or first.price == 0
+    or next.premium_over(first) >= i128(next.price) * next.size
+}
+
+fn total_price(packs: [Pack], counts: [Size]) -> i128 {
+  var total: i128 = 0
+  for at, count in counts { total += i128(count) * packs[at].price }
+  total
+}
+
+// A way to finish a mix, with `counts` of the packs from `at` on. `price` is the whole mix's.
+data Ending { at: Size, counts: List<Size>, price: i128 }
+
+// Returns how many of each pack to buy. The packs have to be in order of price per unit.
+//
+// Next to a bulk pack every other has a high premium, so the search could rule little out. Such
+// packs are therefore settled first. Each takes as much as it can, and what's left over is covered
+// by one more of it or by the packs after it.
+pub fn count_packs(packs: [Pack], needed: Size, most_tries: Size = max_tries) -> List<Size> {
+  require packs.size >= 1
+
+  var counts = List.filled(packs.size, Size(0)), left = needed, spent: i128 = 0
+  var best = Ending { at: 0, counts: [], price: i128.max_value() }
+  for at, pack in packs {
+    is_settled = is_plainly_best(packs[at..], left)
+    ending: List<Size> = if is_settled {
+      [left.ceil_div(pack.size)]
+    } else {
+      search(packs[at..], left, most_tries)
+    }
+
+    price = spent + total_price(packs[at..], ending)
+    if price < best.price { best = Ending { at, counts: ending, price } }
+    if not is_settled { break }
+
+    counts[at] = left / pack.size
+    spent += i128(counts[at]) * pack.price
+    left %= pack.size
+    if spent >= best.price { break }
+  }
+
+  counts.truncate(best.at)
+  counts.extend(best.counts)
+  counts.grow_to(packs.size, 0)
   counts
 }

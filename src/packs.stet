@@ -42,8 +42,8 @@ pub fn choose(catalog: [Product], material: Str, unit: Unit, needed: Quantity) -
   if offers.is_empty() { fail Refusal.no_product }
   offers.sort_with((a, b) => a.is_better_value_than(b))
   packs = offers.map(offer => Pack { size: offer.pack_size.units, price: offer.price.units })
-  extras = cheapest.count_extras(packs, needed.units) catch _ { fail Refusal.too_many_mixes }
-  fit(offers, extras, needed)
+  counts = cheapest.count_packs(packs, needed.units) catch _ { fail Refusal.too_many_mixes }
+  fit(offers, counts, needed)
 }
 
 // Starts from `counts` packs of each offer, adds packs of the first until there's enough, and takes

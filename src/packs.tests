@@ -83,12 +83,17 @@ test "no mix is cheaper" (first: (Small, u8), others: List<(Small, u8)>, needed:
 // Where one pack is plainly the best there's little to search, so these prices are all close.
 test "no mix is cheaper when prices are nearly in proportion to sizes" {
   var rng = random.new(1)
-  for _ in 0..3_000 {
+  for _ in 0..10_000 {
     (rate, spread, largest) = (1 + rng.below(40), 1 + rng.below(12), 2 + rng.below(150))
     var catalog = List<Product>()
     for at in 0..2 + rng.below(8) {
       size = 1 + rng.below(largest)
       catalog.push(small_trim(at, size, size * rate / 4 + 1 + rng.below(spread)))
+    }
+
+    for _ in 0..rng.below(3) {  // bulk packs, at up to a fifth off
+      size = largest * (1 + rng.below(6))
+      catalog.push(small_trim(catalog.size, size, size * rate * (80 + rng.below(21)) / 400))
     }
 
     expect_cheapest(catalog, rng.below(largest * (1 + rng.below(12))))
