@@ -58,3 +58,20 @@ Products is tables.Unowned {
 }
 
 pub fn products() -> sql.Rows<Product> { Products.readable() }
+
+pub fn products_for_staff(staff: Staff<Text>) -> sql.Writable<Products, sql.Everyone> {
+  Products.whole().for_staff(staff)
+}
+
+// This table has one row, which says which import the products came from.
+pub type Catalog {}
+pub data CatalogVersion is Row { version: Text }
+
+Catalog is tables.Unowned {
+  name = "catalog"
+  Public = CatalogVersion
+}
+
+pub fn catalog_for_staff(staff: Staff<Text>) -> sql.Writable<Catalog, sql.Everyone> {
+  Catalog.whole().for_staff(staff)
+}

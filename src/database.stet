@@ -34,5 +34,14 @@ pub Migrations is db.Schema {
           constraint whole_pieces check (unit <> 'piece' or pack_size = trunc(pack_size)))
         """,
     ),
+    db.step(
+      "create_catalog",
+      """
+        alter table product add column material_key text not null;
+        create index product_by_material on product (material_key, sku);
+        create table catalog (id int primary key check (id = 1), version text not null);
+        insert into catalog values (1, 'empty')
+        """,
+    ),
   ]
 }

@@ -1,19 +1,25 @@
 // What a supplier sells.
+import csv { Csv }
 import json { Json }
 import sql { Row }
 import unicode
 import ./measure { PackSize, Price, Unit }
 
+pub type Name = Text
+  where it.char_count() <= 200, "can't be over 200 characters",
+    not unicode.trim(it).is_empty(), "can't be blank"
+
 // One pack, which holds `pack_size` of a material and costs `price`.
 pub data Product {
-  sku: Text,
-  name: Text,
-  material: Text,
+  sku: Name,
+  name: Name,
+  material: Name,
   unit: Unit,
   pack_size: PackSize,
   price: Price,
-}
+} where pack_size.units % unit.step.units == 0, "can't have part of a piece in a pack"
 
+pub Product is Csv
 pub Product is Json
 pub Product is Row
 

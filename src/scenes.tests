@@ -2,7 +2,7 @@
 import json
 import keys { FakeKeys }
 import server/db { Schema }
-import server/scenarios { TestClient, as_user }
+import server/scenarios { Reply, TestClient, as_user }
 import server/test_db
 import ./database
 import ./main
@@ -26,4 +26,25 @@ pub fn add_estimator(name: Str) -> TestClient {
   body = json.object().text("name", name).text("role", "estimator").finish()
   id = admin().post("/accounts", body).int_at("id")
   with_token(name, admin().post("/accounts/{id}/token", "").text_at("token"))
+}
+
+pub fn import_catalog(rows: [Str]) -> Reply {
+  admin().put("/catalog", "sku,name,material,unit,pack_size,price\n{rows.join("\n")}", :text)
+}
+
+pub fn import_sample_catalog() {
+  reply = import_catalog([
+    "B-1,Plasterboard sheet,Board,m2,2.88,9.50",
+    "B-10,Plasterboard bundle,Board,m2,28.8,85.00",
+    "S-100,Screws (bag),Screws,piece,100,4.00",
+    "S-1000,Screws (tub),Screws,piece,1000,30.00",
+    "T-24,Trim 2.4 m,Trim,m,2.4,6.00",
+    "T-36,Trim 3.6 m,Trim,m,3.6,8.40",
+  ])
+  expect reply.status() == 200
+}
+
+// The SKUs in a reply's list of products, with spaces between them.
+pub fn skus(reply: Reply, list: Str) -> Text {
+  List.filled_by(reply.int_at("{list}.size"), at => reply.text_at("{list}.{at}.sku")).join(" ")
 }
