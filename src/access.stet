@@ -72,6 +72,8 @@ Catalog is tables.Unowned {
   Public = CatalogVersion
 }
 
+pub fn catalog() -> sql.Rows<CatalogVersion> { Catalog.readable() }
+
 pub fn catalog_for_staff(staff: Staff<Text>) -> sql.Writable<Catalog, sql.Everyone> {
   Catalog.whole().for_staff(staff)
 }

@@ -3,6 +3,7 @@
 
 import cores
 import keys
+import semaphore { Semaphore }
 import settings
 import system
 import server/config
@@ -11,6 +12,7 @@ import server/http
 import ./access { Role }
 import ./accounts
 import ./catalog
+import ./compressed { Kept, Shelf, Turns }
 import ./database
 import ./search
 
@@ -43,16 +45,18 @@ pub fn main() {
 
   // Up to four cores serve requests. They share what's created above, and the database's
   // connections. Each has its own copy of anything that's created inside this call.
-  cores.each(config.core_count(port), _ => {
-    with Db = opened {
-      http.serve(
-        host,
-        port,
-        http_config,
-        request => access.sign_in(request, admin_token),
-        http.json_errors,
-        add_routes,
-      )
-    }
-  })
+  with Kept = Shelf(), Turns = Semaphore(1) {
+    cores.each(config.core_count(port), _ => {
+      with Db = opened {
+        http.serve(
+          host,
+          port,
+          http_config,
+          request => access.sign_in(request, admin_token),
+          http.json_errors,
+          add_routes,
+        )
+      }
+    })
+  }
 }

@@ -1,0 +1,49 @@
+// The catalog's response, which is compressed once and then kept in memory for every core.
+import error
+import json { Json }
+import semaphore { Semaphore }
+import tasks
+import server/compression { Precompressed }
+import server/http
+import ./product { Product }
+
+// The version is a digest of the products, so importing the same ones again doesn't change it.
+pub data Edition is Json { version: Text, products: List<Product> }
+
+pub type Compressed { pub readonly version: Text, response: Precompressed }
+
+// This takes a while, so call it in `request.compute`.
+pub fn Compressed.new(edition: Edition) -> Compressed {
+  // A response with a strong etag wouldn't be compressed.
+  etag = http.Version { tag: edition.version, weak: true }.etag()
+  response = http.json(200, json.encode(edition))
+    .header("etag", etag)
+    .header("cache-control", "private, no-cache")
+  Compressed { version: edition.version, response: Precompressed(response) }
+}
+
+pub fn Compressed.response_for(self, request: http.Request) -> http.Response {
+  @response.response_for(request)
+}
+
+pub type Shelf { latest: Frozen<Compressed>? = none }
+
+pub fn Shelf.new() -> Shelf { Shelf {} }
+
+// Another server may have imported since, so a caller has to say which version is current.
+pub fn Shelf.find(self, version: Str) -> Frozen<Compressed>? {
+  if @latest is some(kept) and kept.version == version { kept } else { none }
+}
+
+pub fn Shelf.keep(edit self, take compressed: Frozen<Compressed>) { @latest = compressed }
+
+pub locked port Kept = Shelf { find, keep }
+pub locked port Turns = Semaphore
+
+// Whatever calls `Kept.keep` does so in its turn. So a crowd of requests doesn't compress the same
+// catalog many times over, and an old one never replaces a newer.
+pub fn in_turn<R: Owned>(f: fn() -> R fails error.Error) -> R {
+  semaphore.with_permit(Turns, f) catch tasks.CancelReason(_) {
+    fail error.unavailable("the catalog is being replaced")
+  }
+}
