@@ -7,7 +7,7 @@ import sql { Row }
 import server/auth
 import server/http { Staff }
 import server/tables
-import ./product { Product }
+import ./product { StoredProduct }
 
 // ## Callers
 
@@ -54,10 +54,10 @@ pub type Products {}
 
 Products is tables.Unowned {
   name = "product"
-  Public = Product
+  Public = StoredProduct
 }
 
-pub fn products() -> sql.Rows<Product> { Products.readable() }
+pub fn products() -> sql.Rows<StoredProduct> { Products.readable() }
 
 pub fn products_for_staff(staff: Staff<Text>) -> sql.Writable<Products, sql.Everyone> {
   Products.whole().for_staff(staff)

@@ -2,7 +2,6 @@
 import codec
 import json { Json }
 import sha256
-import sql { Row }
 import server/db { Tx }
 import server/http { SignedIn, Staff }
 import server/row
@@ -10,7 +9,7 @@ import server/verbs { Verbs }
 import ./access
 import ./compressed { Compressed, Edition, Kept }
 import ./price_list
-import ./product { Product, material_key }
+import ./product { Product, StoredProduct, material_key }
 
 pub fn add_routes(edit router: http.Router<Text>) {
   large = http.Options { cpu: 30s, memory: 1 << 30, time_limit: 5m }
@@ -62,8 +61,6 @@ fn replace_catalog(staff: Staff<Text>, request: http.Request, body: http.Body) -
 
   Imported { version: edition.version, products: edition.products.size }
 }
-
-data StoredProduct is Row { product: Product, material_key: Text }
 
 fn save(staff: Staff<Text>, edit tx: Tx, edition: Edition) {
   // This has to come first. It locks the catalog's one row, so that imports take turns.

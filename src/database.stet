@@ -43,5 +43,6 @@ pub Migrations is db.Schema {
         insert into catalog values (1, 'empty')
         """,
     ),
+    db.step("index_prices", "create index product_by_price on product (price, sku)"),
   ]
 }

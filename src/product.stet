@@ -26,6 +26,9 @@ pub Product is Row
 // Names of materials match whatever their case, so "MDF" is "mdf".
 pub fn material_key(material: Str) -> Text { unicode.name_key(material) }
 
+pub data StoredProduct { product: Product, material_key: Text }
+pub StoredProduct is Row
+
 // Compares prices for the same amount, without dividing. In a tie the larger pack is better, since
 // there are fewer to carry.
 pub fn Product.is_better_value_than(self, other: Product) -> Bool {

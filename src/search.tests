@@ -1,0 +1,45 @@
+import keys
+import server/scenarios { Reply }
+import ./scenes { admin, import_sample_catalog, skus, test_keys, with_server }
+
+with scenarios
+with Keys, keys.KeyChecks = test_keys()
+
+fn ask(filter: Str, sort: Str = "", more: Str = "") -> Reply {
+  admin().get("/products?filter={filter.percent_encode()}&sort={sort}{more}")
+}
+
+fn found(filter: Str, sort: Str = "") -> Text { skus(ask(filter, sort), "items") }
+
+test "products are found by material, unit and price" {
+  with_server(() => {
+    import_sample_catalog()
+    expect found(`material = "TRIM"`) == "T-24 T-36"
+    expect found(`material contains "crew"`) == "S-100 S-1000"
+    expect found(`unit in ("m", "m2") and price <= 8.40`) == "T-24 T-36"
+    expect found(`unit != "m" and price > 9.5`, "-price") == "B-10 S-1000"
+    expect found(`pack_size = 2.88`) == "B-1"
+    expect found(`material = "'; drop table product; --"`) == ""
+    expect ask(`material = "trim"`).text_at("items.0.material") == "Trim"
+  })
+}
+
+test "pages follow the sort order" {
+  with_server(() => {
+    import_sample_catalog()
+    first = ask("", "material,-price", "&limit=3")
+    expect skus(first, "items") == "B-10 B-1 S-1000"
+    second = ask("", "material,-price", "&limit=3&after={first.text_at("next")}")
+    expect skus(second, "items") == "S-100 T-36 T-24"
+  })
+}
+
+test "a search that makes no sense is refused" {
+  with_server(() => {
+    for filter in ["price <", `price = "low"`, `color = "red"`, `material_key = "trim"`] {
+      expect ask(filter).status() == 400
+    }
+
+    expect ask("", "color").status() == 400
+  })
+}
