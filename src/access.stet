@@ -5,7 +5,8 @@ import json { Json }
 import keys
 import sql { Row }
 import server/auth
-import server/http { Staff }
+import server/http { SignedIn, Staff }
+import server/row_ids
 import server/tables
 import ./product { StoredProduct }
 
@@ -76,4 +77,31 @@ pub fn catalog() -> sql.Rows<CatalogVersion> { Catalog.readable() }
 
 pub fn catalog_for_staff(staff: Staff<Text>) -> sql.Writable<Catalog, sql.Everyone> {
   Catalog.whole().for_staff(staff)
+}
+
+pub type Jobs {}
+
+Jobs is tables.OfMember {
+  name = "job"
+  member_column = "owner_id"
+}
+
+// This allows an `Id<Jobs>`, which keeps a reply from being repeated after its job is deleted.
+pub Jobs is row_ids.Table {
+  Key = Int
+  fn column() -> row_ids.Column { Jobs.whole().ids_in("id") }
+}
+
+pub fn own_jobs(caller: SignedIn<Text>) -> sql.Writable<Jobs> { Jobs.writable(caller.owner()) }
+
+pub type TakeoffLines {}
+
+TakeoffLines is tables.OfParent {
+  Parent = Jobs
+  name = "takeoff_line"
+  parent_column = "job_id"
+}
+
+pub fn own_lines(caller: SignedIn<Text>, job_id: Int) -> sql.Writable<TakeoffLines> {
+  TakeoffLines.under(own_jobs(caller).as_parents()).writable().under_parent(job_id)
 }

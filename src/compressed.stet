@@ -37,6 +37,7 @@ pub fn Shelf.find(self, version: Str) -> Frozen<Compressed>? {
 
 pub fn Shelf.keep(edit self, take compressed: Frozen<Compressed>) { @latest = compressed }
 
+// Every estimator sees the same catalog, so all requests can share this.
 pub locked port Kept = Shelf { find, keep }
 pub locked port Turns = Semaphore
 

@@ -44,5 +44,23 @@ pub Migrations is db.Schema {
         """,
     ),
     db.step("index_prices", "create index product_by_price on product (price, sku)"),
+    db.step(
+      "create_job",
+      """
+        create table job (
+          id bigserial primary key,
+          owner_id bigint not null references account,
+          name text not null);
+        create index job_by_owner on job (owner_id, id);
+        create table takeoff_line (
+          job_id bigint not null references job on delete cascade,
+          position int not null,
+          material text not null,
+          unit text not null check (unit in ('m2', 'm', 'piece')),
+          quantity numeric(13, 4) not null check (quantity >= 0),
+          waste text not null,
+          primary key (job_id, position))
+        """,
+    ),
   ]
 }

@@ -14,12 +14,14 @@ import ./accounts
 import ./catalog
 import ./compressed { Kept, Shelf, Turns }
 import ./database
+import ./jobs
 import ./search
 
 fn add_routes(edit router: http.Router<Text>) {
   accounts.add_routes(edit router)
   catalog.add_routes(edit router)
   search.add_routes(edit router)
+  jobs.add_routes(edit router)
   router.health("/healthz", () => true)
 }
 

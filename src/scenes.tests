@@ -48,3 +48,14 @@ pub fn import_sample_catalog() {
 pub fn skus(reply: Reply, list: Str) -> Text {
   List.filled_by(reply.int_at("{list}.size"), at => reply.text_at("{list}.{at}.sku")).join(" ")
 }
+
+// A takeoff's line, as JSON.
+pub fn line(material: Str, unit: Str, quantity: Str, waste: Str) -> Text {
+  """
+    \{"material":{json.quote(material)},"unit":"{unit}","quantity":{quantity},"waste":"{waste}"}
+    """
+}
+
+pub fn job_body(name: Str, takeoff: [Text]) -> Text {
+  "\{\"name\":{json.quote(name)},\"takeoff\":[{takeoff.join(",")}]}"
+}

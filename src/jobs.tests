@@ -1,0 +1,72 @@
+import keys
+import tasks
+import server/scenarios
+import ./scenes { add_estimator, job_body, line, test_keys, with_server }
+
+with scenarios
+with Keys, keys.KeyChecks = test_keys()
+
+fn board() -> Text { line("Board", "m2", "42.5000", "7/50") }
+fn trim() -> Text { line("Trim", "m", "18.0000", "10/100") }
+
+test "a job is saved, replaced and deleted, and the next one is left alone" {
+  with_server(() => {
+    ann = add_estimator("ann")
+    added = ann.post("/jobs", job_body("Loft", [trim(), board()]))
+    expect added.status() == 201 and added.json_at("takeoff") == "[{trim()},{board()}]"
+    path = "/jobs/{added.int_at("id")}"
+    other = ann.post("/jobs", job_body("Shed", [trim()]))
+    expect ann.get(path).body == added.body
+
+    expect ann.put(path, job_body("Attic", [board()])).status() == 200
+    expect ann.get(path).json_at("takeoff") == "[{board()}]"
+    expect ann.get("/jobs").text_at("items.0.name") == "Attic"
+
+    expect ann.delete(path).status() == 204
+    expect ann.get(path).status() == 404
+      and ann.put(path, job_body("Loft", [trim()])).status() == 404
+    expect ann.get("/jobs/{other.int_at("id")}").body == other.body
+  })
+}
+
+test "a bad line is refused by its position, and the job stays as it was" {
+  with_server(() => {
+    ann = add_estimator("ann")
+    added = ann.post("/jobs", job_body("Loft", [trim()]))
+    path = "/jobs/{added.int_at("id")}"
+    for (bad, field) in [
+      (line(" BOARD", "m2", "1", "0"), "takeoff[1]"),
+      (line("Trim", "m", "100000000", "1/50"), "takeoff[1]"),
+      (line("Trim", "m", "-1", "0"), "takeoff[1].quantity"),
+      (line("Trim", "m", "1.00001", "0"), "takeoff[1].quantity"),
+      (line("Trim", "m", "1", "0.14"), "takeoff[1].waste"),
+      (line("Trim", "ft", "1", "0"), "takeoff[1].unit"),
+    ] {
+      reply = ann.put(path, job_body("Attic", [board(), bad]))
+      expect reply.status() == 400 and reply.text_at("field") == field
+    }
+
+    expect ann.get(path).body == added.body
+  })
+}
+
+test "takeoffs that are saved at the same time don't mix" {
+  with_server(() => {
+    ann = add_estimator("ann")
+    path = "/jobs/{ann.post("/jobs", job_body("Loft", [])).int_at("id")}"
+    bodies = [job_body("A", [board(), trim()]), job_body("B", [trim()])]
+    saved = simulate(only: [], () => tasks.map(bodies, body => ann.put(path, body)))
+    expect saved.all(reply => reply.status() == 200)
+    now = ann.get(path).body
+    expect saved.any(reply => reply.body == now)
+  })
+}
+
+test "a retry doesn't add a job twice, even if a reply is lost" {
+  with_server(() => {
+    ann = add_estimator("ann").with_header("idempotency-key", "k")
+    _ = simulate(only: [:lost_reply], () => ann.post("/jobs", job_body("Loft", [trim()])))
+    expect ann.post("/jobs", job_body("Loft", [trim()])).status() == 201
+    expect ann.get("/jobs").int_at("items.size") == 1
+  })
+}

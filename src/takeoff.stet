@@ -1,0 +1,38 @@
+// A takeoff, which says how much of each material a job has.
+import error
+import json { Json }
+import sql { Row }
+import ./measure { Quantity, Unit }
+import ./product { Name, material_key }
+import ./waste { Waste }
+
+pub data Line { material: Name, unit: Unit, quantity: Quantity, waste: Waste }
+pub Line is Json
+pub Line is Row
+
+pub type Takeoff = List<Line> where it.size <= 1_000, "can't have over 1,000 lines"
+
+// Fails with a 400 that names the first line that couldn't be planned from any catalog.
+pub fn validate(takeoff: [Line]) {
+  var seen = Set<(Text, Unit)>()
+  for at, line in takeoff {
+    // Two lines would be rounded up apart, and between them could have a pack to spare.
+    if not seen.add((material_key(line.material), line.unit)) {
+      fail about_line(
+        at,
+        error.bad_request("an earlier line has this material and unit", code: "repeated_material"),
+      )
+    }
+
+    if waste.quantity_needed(line.quantity, line.waste, line.unit) is none {
+      fail about_line(
+        at,
+        error.bad_request("with its waste, the quantity is too large", code: "too_large"),
+      )
+    }
+  }
+}
+
+pub fn about_line(at: Int, take failure: error.Error) -> error.Error {
+  error.with_field(failure, "takeoff[{at}]")
+}
