@@ -16,12 +16,14 @@ import ./compressed { Kept, Shelf, Turns }
 import ./database
 import ./jobs
 import ./search
+import ./shopping
 
 fn add_routes(edit router: http.Router<Text>) {
   accounts.add_routes(edit router)
   catalog.add_routes(edit router)
   search.add_routes(edit router)
   jobs.add_routes(edit router)
+  shopping.add_routes(edit router)
   router.health("/healthz", () => true)
 }
 

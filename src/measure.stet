@@ -20,3 +20,6 @@ pub type PackSize = Amount where 0 < it <= 100_000_000
 
 pub type Money = Decimal(2)
 pub type Price = Money where 0 <= it <= 10_000_000
+
+// At most 15 digits, which is as many as a client that reads JSON into floats keeps.
+pub type Cost = Money where 0 <= it <= 9_999_999_999_999.99

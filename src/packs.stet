@@ -1,9 +1,11 @@
 // Chooses the packs for one material.
+import json { Json }
 import ./cheapest { Pack }
 import ./measure { Quantity, Unit }
 import ./product { Product, material_key }
 
 pub data Purchase { product: Product, packs: Size }
+pub Purchase is Json
 
 pub type Refusal = no_product | too_many_mixes
 
@@ -35,6 +37,11 @@ pub fn choose(catalog: [Product], material: Str, unit: Unit, needed: Quantity) -
         and purchase.product.unit == unit
         and material_key(purchase.product.material) == material_key(material)
     }
+  }
+
+  // It only says that there's no product if that's so.
+  claim if fails Refusal.no_product {
+    not catalog.any(product => supplies(product, material, unit))
   }
 
   if needed == 0 { return [] }

@@ -1,0 +1,59 @@
+// A job's shopping list, which is worked out from the current catalog each time it's asked for.
+import error
+import json { Json }
+import server/db
+import server/http { SignedIn }
+import server/verbs { Verbs }
+import ./access
+import ./catalog
+import ./jobs
+import ./measure { Cost }
+import ./plan { Material, Plan, Reason }
+import ./product { Product, material_key }
+import ./takeoff
+
+pub fn add_routes(edit router: http.Router<Text>) {
+  router.with(http.Options { cpu: 30s, memory: 1 << 30, time_limit: 1m }, group => {
+    group.read("GET /jobs/:id/shopping-list", shopping_list)
+  })
+}
+
+data ShoppingList is Json {
+  job: Text,
+  catalog_version: Text,
+  materials: List<Material>,
+  total: Cost,
+}
+
+fn shopping_list(caller: SignedIn<Text>, request: http.Request, id: Int) -> ShoppingList {
+  // One snapshot, so that an import can't change the prices partway through.
+  (job, catalog_version, products) = db.snapshot(tx => {
+    job = jobs.find_job(caller, edit tx, id)
+    keys = job.takeoff.map(line => material_key(line.material))
+    products = tx.all<Product>(
+      "select * from {access.products()} where material_key = any({keys}) order by sku"
+    )
+    (job, catalog.current_version(edit tx), products)
+  })
+
+  Plan { materials, total } = request.compute(() => {
+    plan.for_takeoff(job.takeoff, products) catch unplanned {
+      fail takeoff.about_line(unplanned.at, refusal(unplanned.reason))
+    }
+  })
+
+  ShoppingList { job: job.name, catalog_version, materials, total }
+}
+
+fn refusal(reason: Reason) -> error.Error {
+  match reason {
+    :no_product =>
+      error.new(422, "the catalog has no packs of this material in this unit", code: "no_product")
+    :too_many_mixes => error.new(
+      422,
+      "this material has too many mixes to find the cheapest",
+      code: "too_many_mixes",
+    )
+    :too_costly => error.new(422, "with this material, the total is too large", code: "too_costly")
+  }
+}

@@ -1,0 +1,84 @@
+import keys
+import tasks
+import server/scenarios { Reply, TestClient }
+import ./scenes {
+  add_estimator, import_catalog, import_sample_catalog, job_body, line, test_keys, with_server,
+}
+
+with scenarios
+with Keys, keys.KeyChecks = test_keys()
+
+// Returns the path of the new job's shopping list.
+fn add_job(estimator: TestClient, lines: [Text]) -> Text {
+  "/jobs/{estimator.post("/jobs", job_body("Loft", lines)).int_at("id")}/shopping-list"
+}
+
+fn loft() -> List<Text> {
+  [
+    line("board", "m2", "42.5", "7/50"),
+    line("Trim", "m", "12", "1/10"),
+    line("Screws", "piece", "1000", "1/3"),
+  ]
+}
+
+fn summary(reply: Reply, at: Int) -> Text {
+  material = "materials.{at}"
+  purchases = List.filled_by(reply.int_at("{material}.purchases.size"), i => {
+    purchase = "{material}.purchases.{i}"
+    "{reply.int_at("{purchase}.packs")} {reply.text_at("{purchase}.product.sku")}"
+  })
+
+  figures = ["needed", "covered", "cost"].map(name => "{name} {reply.json_at("{material}.{name}")}")
+  (purchases + figures).join(", ")
+}
+
+test "a takeoff becomes the cheapest packs that cover it" {
+  with_server(() => {
+    import_sample_catalog()
+    ann = add_estimator("ann")
+    list = ann.get(add_job(ann, loft()))
+    expect summary(list, 0) == "1 B-10, 7 B-1, needed 48.4500, covered 48.9600, cost 151.50"
+    expect summary(list, 1) == "3 T-36, 1 T-24, needed 13.2000, covered 13.2000, cost 31.20"
+    expect summary(list, 2) == "1 S-1000, 4 S-100, needed 1334.0000, covered 1400.0000, cost 46.00"
+    expect list.json_at("total") == "228.70"
+    expect ann.get(add_job(ann, [])).json_at("total") == "0.00"
+  })
+}
+
+test "a list is refused, and never short, if a material isn't sold in its unit" {
+  with_server(() => {
+    import_sample_catalog()
+    ann = add_estimator("ann")
+    for missing in [line("Trim", "m2", "1", "0"), line("Glue", "piece", "1", "0")] {
+      reply = ann.get(add_job(ann, [line("Trim", "m", "1", "0"), missing]))
+      expect reply.status() == 422 and reply.text_at("code") == "no_product"
+      expect reply.text_at("field") == "takeoff[1]"
+    }
+  })
+}
+
+test "a total that's too large is refused" {
+  with_server(() => {
+    _ = import_catalog(["A,a,Gold,m,0.0001,10000000", "B,b,Gold,m2,0.0001,10000000"])
+    ann = add_estimator("ann")
+    one_line = add_job(ann, [line("Gold", "m", "100000000", "0")])
+    two_lines = add_job(ann, [line("Gold", "m", "60", "0"), line("Gold", "m2", "60", "0")])
+    expect ann.get(one_line).text_at("code") == "too_costly"
+    expect ann.get(two_lines).text_at("code") == "too_costly"
+  })
+}
+
+test "a list that's made during an import has one catalog's prices, and later ones have the new" {
+  with_server(() => {
+    before = import_catalog(["A,a,Trim,m,1,1"]).text_at("version")
+    ann = add_estimator("ann")
+    path = add_job(ann, [line("Trim", "m", "10", "0")])
+    (_, list) = simulate(
+      only: [],
+      () => tasks.all(() => import_catalog(["B,b,Trim,m,1,2"]), () => ann.get(path)),
+    )
+    expect list.json_at("total")
+      == if list.text_at("catalog_version") == before { "10.00" } else { "20.00" }
+    expect ann.get(path).json_at("total") == "20.00"
+  })
+}
