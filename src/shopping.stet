@@ -1,8 +1,10 @@
 // A job's shopping list, which is worked out from the current catalog each time it's asked for.
+import csv
 import error
 import json { Json }
 import server/db
 import server/http { SignedIn }
+import server/sheets
 import server/verbs { Verbs }
 import ./access
 import ./catalog
@@ -15,6 +17,7 @@ import ./takeoff
 pub fn add_routes(edit router: http.Router<Text>) {
   router.with(http.Options { cpu: 30s, memory: 1 << 30, time_limit: 1m }, group => {
     group.read("GET /jobs/:id/shopping-list", shopping_list)
+    group.read("GET /jobs/:id/shopping-list.csv", download)
   })
 }
 
@@ -56,4 +59,33 @@ fn refusal(reason: Reason) -> error.Error {
     )
     :too_costly => error.new(422, "with this material, the total is too large", code: "too_costly")
   }
+}
+
+fn download(caller: SignedIn<Text>, request: http.Request, id: Int) -> http.Response {
+  list = shopping_list(caller, request, id)
+  sheets.download("shopping-list-{id}.csv", as_sheet(list.materials))
+}
+
+// One row for each product. There's no row for the total, so that the cost column can be summed.
+fn as_sheet(materials: [Material]) -> csv.Writer {
+  var sheet = csv.Writer.for_people(',', columns: [:words, :words, :words])
+  sheet.write_row(["material", "sku", "name", "unit", "pack_size", "packs", "price", "cost"])
+  for material in materials {
+    for purchase in material.purchases {
+      product = purchase.product
+      cost = plan.cost_of([purchase]) else panic("one purchase costs no more than the total")
+      sheet.write_row([
+        material.takeoff.material,
+        product.sku,
+        product.name,
+        product.unit.name,
+        product.pack_size.text().without_trailing_zeros(),
+        "{purchase.packs}",
+        "{product.price}",
+        "{cost}",
+      ])
+    }
+  }
+
+  sheet
 }

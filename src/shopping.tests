@@ -50,9 +50,11 @@ test "a list is refused, and never short, if a material isn't sold in its unit" 
     import_sample_catalog()
     ann = add_estimator("ann")
     for missing in [line("Trim", "m2", "1", "0"), line("Glue", "piece", "1", "0")] {
-      reply = ann.get(add_job(ann, [line("Trim", "m", "1", "0"), missing]))
+      path = add_job(ann, [line("Trim", "m", "1", "0"), missing])
+      reply = ann.get(path)
       expect reply.status() == 422 and reply.text_at("code") == "no_product"
       expect reply.text_at("field") == "takeoff[1]"
+      expect ann.get("{path}.csv").status() == 422
     }
   })
 }
@@ -80,5 +82,34 @@ test "a list that's made during an import has one catalog's prices, and later on
     expect list.json_at("total")
       == if list.text_at("catalog_version") == before { "10.00" } else { "20.00" }
     expect ann.get(path).json_at("total") == "20.00"
+  })
+}
+
+test "the list downloads as CSV" {
+  with_server(() => {
+    import_sample_catalog()
+    ann = add_estimator("ann")
+    reply = ann.get("{add_job(ann, loft())}.csv")
+    expect reply.header("content-type") == sheets.content_type
+    expect reply.header("content-disposition").contains("shopping-list-1.csv")
+    expect reply.body.starts_with("\u{feff}")
+    expect reply.body.lines() == [
+      "material,sku,name,unit,pack_size,packs,price,cost",
+      "board,B-10,Plasterboard bundle,m2,28.8,1,85.00,85.00",
+      "board,B-1,Plasterboard sheet,m2,2.88,7,9.50,66.50",
+      "Trim,T-36,Trim 3.6 m,m,3.6,3,8.40,25.20",
+      "Trim,T-24,Trim 2.4 m,m,2.4,1,6.00,6.00",
+      "Screws,S-1000,Screws (tub),piece,1000,1,30.00,30.00",
+      "Screws,S-100,Screws (bag),piece,100,4,4.00,16.00",
+    ]
+  })
+}
+
+test "a spreadsheet can't run a supplier's text as a formula, or drop a SKU's zeros" {
+  with_server(() => {
+    _ = import_catalog(["007,=1+1,Trim,m,1,1"])
+    ann = add_estimator("ann")
+    reply = ann.get("{add_job(ann, [line("Trim", "m", "1", "0")])}.csv")
+    expect csv.rows(reply.body, ',')[1][..3] == ["Trim", "'007", "'=1+1"]
   })
 }
