@@ -1,0 +1,161 @@
+#!/usr/bin/env python3
+"""Runs two copies of the server on one database, with the largest catalog and the largest job.
+
+The shopping list is checked with Python's own fractions."""
+import csv, gzip, io, json, math, os, random, subprocess, time
+import urllib.error, urllib.parse, urllib.request
+from concurrent.futures import ThreadPoolExecutor
+from fractions import Fraction
+
+TOKEN = "the-admin-token-for-this-script"
+PORTS = [int(os.environ["PORT"]), int(os.environ["PORT"]) + 1]
+FIRST, SECOND = [f"http://127.0.0.1:{port}" for port in PORTS]
+UNITS = ["m2", "m", "piece"]
+PRODUCTS, MATERIALS = 200_000, 1_000
+rng = random.Random(1)
+
+
+def call(method, url, body=None, headers={}):
+    request = urllib.request.Request(
+        url, body, {"authorization": f"Bearer {TOKEN}", **headers}, method=method)
+    began = time.monotonic()
+    try:
+        reply = urllib.request.urlopen(request, timeout=300)
+    except urllib.error.HTTPError as refusal:
+        reply = refusal
+    content = reply.read()
+    print(method, url[:70], reply.status, f"{len(content)} bytes, {time.monotonic() - began:.3f} s")
+    return reply.status, content
+
+
+def read_json(reply, expected=200):
+    status, content = reply
+    assert status == expected, (status, content[:500])
+    return json.loads(content, parse_float=Fraction)
+
+
+def wait_until_ready(url):
+    for _ in range(600):
+        try:
+            if call("GET", f"{url}/healthz")[0] == 200:
+                return
+        except OSError:
+            pass
+        time.sleep(0.1)
+    raise AssertionError("the server didn't start")
+
+
+def product_row(number):
+    material = number % MATERIALS
+    unit = UNITS[material % 3]
+    size = rng.randint(10, 2_000) if unit == "piece" else rng.randint(5_000, 65_000) / 10_000
+    price = size * (0.05 if unit == "piece" else 12) * rng.uniform(1, 1.3)
+    if rng.random() < 0.01:  # a pallet
+        size, price = size * 50, price * 45
+    name = f"{rng.getrandbits(64):x} ".ljust(115, "x")
+    return f"P{number},{name},Material {material},{unit},{size:.4f},{price:.2f}"
+
+
+def import_catalog(url, rows):
+    file = "\n".join(["sku,name,material,unit,pack_size,price", *rows]).encode()
+    return call("PUT", f"{url}/catalog", file, {"content-type": "text/csv"})
+
+
+def fetch_gzipped(url):
+    status, content = call("GET", f"{url}/catalog", headers={"accept-encoding": "gzip"})
+    assert status == 200, (status, content[:500])
+    return content
+
+
+def add_job(takeoff):
+    body = json.dumps({"name": "Tower", "takeoff": takeoff}).encode()
+    return call("POST", f"{FIRST}/jobs", body, {"content-type": "application/json"})
+
+
+def check_catalog():
+    rows = [product_row(number) for number in range(PRODUCTS)]
+    assert read_json(import_catalog(FIRST, rows))["products"] == PRODUCTS
+    assert import_catalog(FIRST, rows + [product_row(PRODUCTS)])[0] == 413
+
+    with ThreadPoolExecutor(8) as pool:
+        copies = set(pool.map(fetch_gzipped, [FIRST, SECOND] * 8))
+    assert len(copies) == 1
+    plain = call("GET", f"{SECOND}/catalog")
+    assert gzip.decompress(copies.pop()) == plain[1]
+    products = read_json(plain)["products"]
+    assert len(products) == PRODUCTS
+
+    query = urllib.parse.urlencode({"filter": 'unit = "m" and price < 7', "sort": "-price"})
+    found = read_json(call("GET", f"{SECOND}/products?{query}"))["items"]
+    prices = [each["price"] for each in products if each["unit"] == "m" and each["price"] < 7]
+    assert [each["price"] for each in found] == sorted(prices, reverse=True)[:100]
+
+
+def check_material(line, material):
+    step = 1 if line["unit"] == "piece" else Fraction(1, 10_000)
+    exact = Fraction(str(line["quantity"])) * (1 + Fraction(line["waste"]))
+    needed = math.ceil(exact / step) * step
+    purchases = [(each["packs"], each["product"]) for each in material["purchases"]]
+    covered = sum(packs * product["pack_size"] for packs, product in purchases)
+    assert material["needed"] == needed <= covered == material["covered"]
+    assert material["cost"] == sum(packs * product["price"] for packs, product in purchases)
+    for _, product in purchases:
+        assert covered - product["pack_size"] < needed
+        assert (product["material"], product["unit"]) == (line["material"], line["unit"])
+
+
+def check_job():
+    takeoff = [
+        {
+            "material": f"Material {number}",
+            "unit": UNITS[number % 3],
+            "quantity": rng.randint(1, 5 * 10 ** rng.randint(4, 11)) / 10_000,
+            "waste": f"{rng.randint(0, 20)}/{rng.randint(20, 100)}",
+        }
+        for number in range(MATERIALS)
+    ]
+    assert add_job(takeoff + [{**takeoff[0], "material": "One more"}])[0] == 400
+    url = f"{SECOND}/jobs/{read_json(add_job(takeoff), 201)['id']}/shopping-list"
+    plan = read_json(call("GET", url))
+    for line, material in zip(takeoff, plan["materials"], strict=True):
+        check_material(line, material)
+
+    sheet = csv.DictReader(io.StringIO(call("GET", f"{url}.csv")[1].decode("utf-8-sig")))
+    assert sum(Fraction(row["cost"]) for row in sheet) == plan["total"]
+
+
+def check_racing_imports():
+    files = {FIRST: ["A,a,Trim,m,1,1", "B,b,Trim,m,1,1"], SECOND: ["C,c,Trim,m,1,1"]}
+    for _ in range(5):
+        with ThreadPoolExecutor(2) as pool:
+            assert [status for status, _ in pool.map(import_catalog, files, files.values())] == [200, 200]
+        first, second = [read_json(call("GET", f"{url}/catalog")) for url in files]
+        assert first == second
+        assert [each["sku"] for each in first["products"]] in (["A", "B"], ["C"])
+
+
+def check_hard_material():
+    """Large, unrelated sizes at exactly one price per meter leave the search nothing to rule out."""
+    sizes = rng.sample(range(500_000_000, 1_000_000_000, 2), 40)
+    read_json(import_catalog(FIRST, [f"H{n},h,Hard,m,{n / 10_000},{n / 100}" for n in sizes]))
+    line = {"material": "Hard", "unit": "m", "quantity": 7_777_777.7777, "waste": "0"}
+    job = read_json(add_job([line]), 201)["id"]
+    refusal = read_json(call("GET", f"{FIRST}/jobs/{job}/shopping-list"), 422)
+    assert refusal["code"] == "too_many_mixes"
+
+
+servers = [
+    subprocess.Popen([os.environ["PROGRAM"]], env={**os.environ, "PORT": str(port), "ADMIN_TOKEN": TOKEN})
+    for port in PORTS
+]
+try:
+    wait_until_ready(FIRST)
+    wait_until_ready(SECOND)
+    check_catalog()
+    check_job()
+    check_racing_imports()
+    check_hard_material()
+finally:
+    for server in servers:
+        server.terminate()
+        server.wait()
