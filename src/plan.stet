@@ -31,6 +31,7 @@ spec fn is_right(material: Material, line: Line) -> Bool {
   material.takeoff == line
     and is_enough(material.needed.units, line.quantity, line.waste)
     and not is_enough(material.needed.units - line.unit.step.units, line.quantity, line.waste)
+    and material.needed.units % line.unit.step.units == 0
     and material.covered.units == covered(material.purchases)
     and material.covered >= material.needed
     and has_no_spare(material.purchases, material.needed)
