@@ -12,3 +12,20 @@
 5. No other mix of the catalog's packs covers the quantity for less money.
 6. I see one whole catalog, the latest. An import that fails changes nothing.
 7. No other estimator can see or change my jobs.
+
+## Other rules
+- Materials' names match whatever their case, and whatever spaces are around them. That goes for takeoffs and searches alike.
+- A takeoff can't have two lines with the same material and unit, since rounding them up apart could buy a spare pack. The same material in another unit is a separate line.
+- A waste factor is a fraction in quotes, or "0". It may be over 1. A decimal or a percentage is refused.
+- A takeoff may have part of a piece, but a pack may not.
+- A line whose quantity is 0 buys nothing, and needs no product.
+- Lengths and areas are simply added up. Offcuts are the waste factor's job, and there's no cutting plan.
+- A shopping list isn't stored. It uses the catalog of the moment, and its JSON gives that catalog's version.
+- If several mixes tie for the lowest price, any may be chosen, but the same job and catalog always get the same one.
+- The planner never settles for a dearer mix. After 5 million tries for one line it refuses with `too_many_mixes`, which takes many sizes at almost exactly one price per unit. A list that takes over a minute in all gets 504.
+- Prices are in one currency, which isn't named. A price may be 0.
+- One bad row or a repeated SKU refuses a whole import, and so does a file with no products. Extra columns are ignored.
+- The compressed catalog is kept in memory. A server that has restarted, or didn't make the import, compresses it once, when it's first asked. A catalog of under 1 KB is sent as it is.
+- Staff have their own jobs, and can't see anyone else's. If a job is saved twice at once, one whole version wins.
+- In the CSV, a cell that a spreadsheet would run as a formula or change as a number, such as 007, has a ' before it.
+- Limits: 200,000 products and 32 MiB for a catalog, 1,000 lines for a job, 200 characters for a name or a SKU, 100,000,000 for a pack size or a quantity with its waste, 1,000,000,000 for each part of a fraction, 10,000,000 for a price, and under 10,000,000,000,000 for a total.

@@ -1,3 +1,83 @@
 # Pack Size Purchase Planner
 
-An HTTP service on Postgres that turns a building job's takeoff into the cheapest packs that cover it.
+An HTTP service on Postgres that turns a building job's takeoff into the cheapest packs that cover it. Staff import a supplier's catalog. Estimators search it, save jobs and download their shopping lists.
+
+## Running it
+`stet build` writes the program to tmp/main. It needs Postgres 14 or later, and creates its own tables.
+
+    export DATABASE_URL=postgres://planner@localhost/planner
+    export ADMIN_TOKEN=$(openssl rand -hex 16)
+    tmp/main &
+
+It listens on 127.0.0.1:8080, unless you set HOST or PORT. Behind a proxy, list its names in HOSTS. Several copies can share a database.
+
+## A first job
+Import a catalog, add an estimator, and get their token:
+
+    curl 127.0.0.1:8080/catalog -X PUT --oauth2-bearer $ADMIN_TOKEN -H 'content-type: text/csv' --data-binary \
+    'sku,name,material,unit,pack_size,price
+    B-1,Plasterboard sheet,Board,m2,2.88,9.50
+    B-10,Plasterboard bundle,Board,m2,28.8,85.00
+    T-24,Trim 2.4 m,Trim,m,2.4,6.00
+    T-36,Trim 3.6 m,Trim,m,3.6,8.40'
+
+    curl 127.0.0.1:8080/accounts --oauth2-bearer $ADMIN_TOKEN --json '{"name": "Ann", "role": "estimator"}'
+    TOKEN=$(curl -s 127.0.0.1:8080/accounts/2/token -X POST --oauth2-bearer $ADMIN_TOKEN | cut -d '"' -f 4)
+
+Search it, save a job, and download the list:
+
+    curl -G 127.0.0.1:8080/products --oauth2-bearer $TOKEN -d sort=-price \
+      --data-urlencode 'filter=material = "trim" and unit = "m" and price < 10'
+
+    curl 127.0.0.1:8080/jobs --oauth2-bearer $TOKEN --json '{"name": "Loft", "takeoff": [
+      {"material": "Board", "unit": "m2", "quantity": 42.5, "waste": "7/50"},
+      {"material": "Trim", "unit": "m", "quantity": 12, "waste": "1/10"}]}'
+
+    curl 127.0.0.1:8080/jobs/1/shopping-list.csv --oauth2-bearer $TOKEN
+
+That needs 48.45 square meters of board and 13.2 meters of trim:
+
+```csv
+material,sku,name,unit,pack_size,packs,price,cost
+Board,B-10,Plasterboard bundle,m2,28.8,1,85.00,85.00
+Board,B-1,Plasterboard sheet,m2,2.88,7,9.50,66.50
+Trim,T-36,Trim 3.6 m,m,3.6,3,8.40,25.20
+Trim,T-24,Trim 2.4 m,m,2.4,1,6.00,6.00
+```
+
+## Routes
+All but `GET /healthz` need a bearer token.
+
+| Route | Does |
+|-|-|
+| `POST /accounts` | Staff add an account, whose role is `estimator` or `staff` |
+| `POST /accounts/:id/token` | Staff give it a new token, which ends its last one |
+| `PUT /catalog` | Staff replace the whole catalog from CSV |
+| `GET /catalog` | The whole catalog as JSON, gzipped if the client accepts that, with an ETag |
+| `GET /products?filter=&sort=` | Searches on `material`, `unit`, `price`, `pack_size`, `name` and `sku` |
+| `POST /jobs`, `GET /jobs` | Adds a job, or lists your own |
+| `GET`, `PUT`, `DELETE /jobs/:id` | Shows, replaces or deletes one |
+| `GET /jobs/:id/shopping-list` | For each line, the quantity `needed`, the `purchases`, what they cover and their cost, and then the `total` |
+| `GET /jobs/:id/shopping-list.csv` | The same purchases, for a spreadsheet |
+
+- A unit is `m2`, `m` or `piece`. Quantities and pack sizes have up to four decimal places, and prices two.
+- A filter has `=`, `!=`, `<`, `<=`, `>`, `>=`, `in (…)`, `contains`, `starts_with`, `and`, `or` and `not`. A sort is like `material,-price`.
+- Searches and the list of jobs come in pages of up to 100. Pass `limit` for fewer, and a page's `next` as `after`.
+- An error is JSON with an `error`, and where they apply a `code` and a `field`. A shopping list that can't be made gets 422, with the line as its `field`, and the code `no_product`, `too_many_mixes` or `too_costly`.
+
+NOTES.md has the limits and the finer rules.
+
+## What's proved and what's tested
+**Proved,** of every plan that's made from a takeoff and a list of products:
+- Every line is planned, in order.
+- The quantity needed is the takeoff times one plus the waste factor, exactly, rounded up to the unit's next step.
+- The packs cover that quantity, and wouldn't if any one were taken away.
+- Every pack is of the line's material and unit.
+- A line's cost is that of its packs, and the total is the sum of the lines.
+
+**Only tested:**
+- That the mix is the cheapest. It's compared with a plain search on over 10,000 small catalogs.
+- That a plan is made, and not refused, when it should be.
+- The size of each unit's step, how materials' names are matched, reading fractions and CSV, loading a job and its products, and writing the JSON and the CSV.
+- Catalog searches, compressing once, imports that race or fail partway, and keeping estimators apart.
+- The largest catalog with the largest job, on two real servers (test/largest.py). On four cores, importing 200,000 products takes about 5 s, and planning 1,000 lines from them about 2 s.
