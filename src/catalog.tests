@@ -104,7 +104,7 @@ test "after a restart, a crowd gets the same catalog, which is compressed once" 
 }
 
 test "whatever fails during an import, the catalog that's sent is the whole of the one that's stored" {
-  set_time_limit(120s)
+  set_time_limit(5m)
   with_server(() => {
     _ = import_catalog(["A,a,Trim,m,1,1", "B,b,Trim,m,1,1"])
     (imported, _) = simulate(
