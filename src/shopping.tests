@@ -1,6 +1,8 @@
 import keys
 import tasks
 import server/scenarios { Reply, TestClient }
+import ./measure { Money }
+import ./model
 import ./scenes {
   add_estimator, import_catalog, import_sample_catalog, job_body, line, test_keys, with_server,
 }
@@ -42,6 +44,26 @@ test "a takeoff becomes the cheapest packs that cover it" {
     expect summary(list, 2) == "1 S-1000, 4 S-100, needed 1334.0000, covered 1400.0000, cost 46.00"
     expect list.json_at("total") == "228.70"
     expect ann.get(add_job(ann, [])).json_at("total") == "0.00"
+  })
+}
+
+test "a saved job costs what a plain search says, from an imported catalog at real sizes" {
+  with_server(() => {
+    ann = add_estimator("ann")
+    for seed in 100..104 {
+      example = model.example(u64(seed))
+      rows = example.catalog.map(
+        row => "{row.sku},{row.name},{row.material},{row.unit.name},{row.pack_size},{row.price}"
+      )
+      expect import_catalog(rows.map(row => row[..])).status() == 200
+      lines = example.takeoff.map(
+        row => line(row.material, row.unit.name, "{row.quantity}", "{row.waste}")
+      )
+      list = ann.get(add_job(ann, lines))
+      for at, cents in example.cents {
+        expect list.json_at("materials.{at}.cost") == "{Money.units(cents)}"
+      }
+    }
   })
 }
 

@@ -1,9 +1,10 @@
 #!/usr/bin/env python3
 """Runs two copies of the server on one database, with the largest catalog and the largest job.
 
-The shopping list is checked with Python's own fractions."""
+The shopping list is checked with Python's own fractions, and a plain search for the lowest price."""
 import csv, gzip, io, json, math, os, random, subprocess, time
 import urllib.error, urllib.parse, urllib.request
+from collections import defaultdict
 from concurrent.futures import ThreadPoolExecutor
 from fractions import Fraction
 
@@ -89,9 +90,19 @@ def check_catalog():
     found = read_json(call("GET", f"{SECOND}/products?{query}"))["items"]
     prices = [each["price"] for each in products if each["unit"] == "m" and each["price"] < 7]
     assert [each["price"] for each in found] == sorted(prices, reverse=True)[:100]
+    return products
 
 
-def check_material(line, material):
+def lowest_price(offers, needed):
+    """Finds the most that each sum of money can buy, a cent at a time, until that's enough."""
+    packs = [(int(each["pack_size"] * 10_000), int(each["price"] * 100)) for each in offers]
+    most, target = [0], int(needed * 10_000)
+    while most[-1] < target:
+        most.append(max([most[-1]] + [size + most[-price] for size, price in packs if price <= len(most)]))
+    return Fraction(len(most) - 1, 100)
+
+
+def check_material(line, material, offers):
     step = 1 if line["unit"] == "piece" else Fraction(1, 10_000)
     exact = Fraction(str(line["quantity"])) * (1 + Fraction(line["waste"]))
     needed = math.ceil(exact / step) * step
@@ -102,9 +113,10 @@ def check_material(line, material):
     for _, product in purchases:
         assert covered - product["pack_size"] < needed
         assert (product["material"], product["unit"]) == (line["material"], line["unit"])
+        assert product in offers
 
 
-def check_job():
+def check_job(products):
     takeoff = [
         {
             "material": f"Material {number}",
@@ -117,8 +129,15 @@ def check_job():
     assert add_job(takeoff + [{**takeoff[0], "material": "One more"}])[0] == 400
     url = f"{SECOND}/jobs/{read_json(add_job(takeoff), 201)['id']}/shopping-list"
     plan = read_json(call("GET", url))
+    offers = defaultdict(list)
+    for product in products:
+        offers[product["material"]].append(product)
     for line, material in zip(takeoff, plan["materials"], strict=True):
-        check_material(line, material)
+        check_material(line, material, offers[line["material"]])
+
+    # The plain search takes a step for each cent and product, so it gets a sample of the lines.
+    for material in rng.sample([each for each in plan["materials"] if 20 < each["cost"] < 600], 12):
+        assert material["cost"] == lowest_price(offers[material["takeoff"]["material"]], material["needed"])
 
     sheet = csv.DictReader(io.StringIO(call("GET", f"{url}.csv")[1].decode("utf-8-sig")))
     assert sum(Fraction(row["cost"]) for row in sheet) == plan["total"]
@@ -151,8 +170,7 @@ servers = [
 try:
     wait_until_ready(FIRST)
     wait_until_ready(SECOND)
-    check_catalog()
-    check_job()
+    check_job(check_catalog())
     check_racing_imports()
     check_hard_material()
 finally:

@@ -1,0 +1,30 @@
+import ./measure { PackSize, Price, Unit }
+import ./model
+import ./waste { Waste }
+
+fn offer(sku: Str, material: Str, unit: Unit, pack_size: PackSize, price: Price) -> Product {
+  Product { sku, name: sku, material, unit, pack_size, price }
+}
+
+fn line(material: Str, unit: Unit, quantity: Quantity) -> Line {
+  Line { material, unit, quantity, waste: Waste.read("0") else panic("0 is a waste factor") }
+}
+
+test "no mix of real sheets is cheaper, for a cupboard or for 500 square meters" {
+  sheets = [
+    offer("8x4", "Board", :m2, 2.9768, 9.82),
+    offer("metric", "Board", :m2, 2.88, 9.50),
+    offer("small", "Board", :m2, 1.62, 5.36),
+    offer("tall", "Board", :m2, 3.6, 11.89),
+    offer("bundle", "Board", :m2, 148.84, 489.99),
+  ]
+  area: Quantity = each(0.4, 2.9768, 2.9769, 148.8399, 148.8401, 499.9999, 500)
+  plan = for_takeoff([line("Board", :m2, area)], sheets)
+  expect plan.total.units == model.lowest_cents(sheets, area.units)
+}
+
+test "each line of a job at real sizes costs what a plain search says" {
+  example = model.example(u64(each(0..40)))
+  plan = for_takeoff(example.takeoff, example.catalog)
+  expect plan.materials.map(material => material.cost.units) == example.cents
+}
