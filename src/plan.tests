@@ -28,3 +28,19 @@ test "each line of a job at real sizes costs what a plain search says" {
   plan = for_takeoff(example.takeoff, example.catalog)
   expect plan.materials.map(material => material.cost.units) == example.cents
 }
+
+test "a tie in price gets the same mix whatever the order of the catalog" {
+  // Every pack costs 2.50 a meter, and two sizes are each sold under two SKUs.
+  var rest: List<Product> = [
+    offer("A-24", "Trim", :m, 2.4, 6),
+    offer("B-24", "TRIM", :m, 2.4, 6),
+    offer("A-36", "trim", :m, 3.6, 9),
+    offer("B-36", "Trim", :m, 3.6, 9),
+    offer("A-30", "Trim", :m, 3, 7.50),
+  ]
+  takeoff = [line("Trim", :m, each(2.4, 6, 7.2, 13.2, 500))]
+  first = for_takeoff(takeoff, rest)
+  var catalog = List<Product>()
+  while not rest.is_empty() { catalog.push(rest.remove(each(0..rest.size))) }
+  expect for_takeoff(takeoff, catalog) == first
+}

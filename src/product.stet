@@ -30,9 +30,10 @@ pub data StoredProduct { product: Product, material_key: Text }
 pub StoredProduct is Row
 
 // Compares prices for the same amount, without dividing. In a tie the larger pack is better, since
-// there are fewer to carry.
+// there are fewer to carry, and then the lower SKU, so that a catalog's order doesn't matter.
 pub fn Product.is_better_value_than(self, other: Product) -> Bool {
   ours = i128(@price.units) * other.pack_size.units
   theirs = i128(other.price.units) * @pack_size.units
-  ours < theirs or (ours == theirs and @pack_size > other.pack_size)
+  if ours != theirs { return ours < theirs }
+  if @pack_size != other.pack_size { @pack_size > other.pack_size } else { @sku < other.sku }
 }

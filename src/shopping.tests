@@ -67,6 +67,20 @@ test "a saved job costs what a plain search says, from an imported catalog at re
   })
 }
 
+test "a tie in price gets the same mix whatever the order of the file's rows" {
+  with_server(() => {
+    ann = add_estimator("ann")
+    path = add_job(ann, [line("Trim", "m", "6", "0")])
+    rows: List<Str> = [
+      "A,a,Trim,m,2.4,6", "B,b,Trim,m,2.4,6", "C,c,Trim,m,3.6,9", "D,d,Trim,m,3.6,9",
+    ]
+    for file in [rows, rows.reversed()] {
+      expect import_catalog(file).status() == 200
+      expect summary(ann.get(path), 0) == "1 C, 1 A, needed 6.0000, covered 6.0000, cost 15.00"
+    }
+  })
+}
+
 test "a list is refused, and never short, if a material isn't sold in its unit" {
   with_server(() => {
     import_sample_catalog()
