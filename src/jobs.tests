@@ -50,6 +50,16 @@ test "a bad line is refused by its position, and the job stays as it was" {
   })
 }
 
+test "a material beyond ASCII can't be repeated in another spelling" {
+  with_server(() => {
+    ann = add_estimator("ann")
+    for (other, status) in [("éTAI", 400), ("E\u{301}tai\u{a0}", 400), ("Etai", 201)] {
+      body = job_body("Loft", [line("Étai", "m", "1", "0"), line(other, "m", "1", "0")])
+      expect ann.post("/jobs", body).status() == status
+    }
+  })
+}
+
 test "takeoffs that are saved at the same time don't mix" {
   with_server(() => {
     ann = add_estimator("ann")

@@ -33,15 +33,13 @@ pub fn choose(catalog: [Product], material: Str, unit: Unit, needed: Quantity) -
 
   claim if succeeds {
     every purchase in result {
-      catalog.has(purchase.product)
-        and purchase.product.unit == unit
-        and material_key(purchase.product.material) == material_key(material)
+      catalog.has(purchase.product) and purchase.product.is_for(material, unit)
     }
   }
 
   // It only says that there's no product if that's so.
   claim if fails Refusal.no_product {
-    not catalog.any(product => supplies(product, material, unit))
+    every product in catalog { not product.is_for(material, unit) }
   }
 
   if needed == 0 { return [] }

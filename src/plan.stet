@@ -36,10 +36,7 @@ spec fn is_right(material: Material, line: Line) -> Bool {
     and material.covered >= material.needed
     and has_no_spare(material.purchases, material.needed)
     and material.cost.units == price_of(material.purchases)
-    and every purchase in material.purchases {
-      purchase.product.unit == line.unit
-        and material_key(purchase.product.material) == material_key(line.material)
-    }
+    and every purchase in material.purchases { purchase.product.is_for(line.material, line.unit) }
 }
 
 // Plans every line of a valid takeoff, or fails with the first that it can't.

@@ -26,6 +26,12 @@ pub Product is Row
 // Names of materials match whatever their case, so "MDF" is "mdf".
 pub fn material_key(material: Str) -> Text { unicode.name_key(material) }
 
+// Whether a line with this material and unit may buy the product. The claims use this and the code
+// doesn't, so that a slip in `material_key` can't change both.
+pub spec fn Product.is_for(self, material: Str, unit: Unit) -> Bool {
+  @unit == unit and unicode.name_key(@material) == unicode.name_key(material)
+}
+
 pub data StoredProduct { product: Product, material_key: Text }
 pub StoredProduct is Row
 

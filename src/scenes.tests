@@ -44,6 +44,31 @@ pub fn import_sample_catalog() {
   expect reply.status() == 200
 }
 
+// Names beyond ASCII. The first two differ only in their accents, and so are different materials.
+pub fn import_foreign_catalog() {
+  reply = import_catalog([
+    "F-1,Plain,Etai,m,1,1",
+    "F-2,Accented,Étai,m,1,2",
+    "G-1,Greek,Γύψος,m,1,3",
+    "J-1,Japanese,石膏ボード,m,1,4",
+    "M-1,German,Maßband,m,1,5",
+    "R-1,Russian,\u{a0}Брус\u{3000},m,1,6",
+  ])
+  expect reply.status() == 200
+}
+
+// What an estimator might type for each of those products, and its SKU.
+pub const foreign_names: List<(Text, Text)> = [
+  ("ETAI", "F-1"),
+  ("éTAI", "F-2"),
+  ("E\u{301}tai", "F-2"),  // The accent is a character of its own.
+  ("\u{a0}Étai\u{2003}", "F-2"),
+  ("ΓΎΨΟΣ", "G-1"),
+  ("\u{3000}石膏ホ\u{3099}ート\u{3099}", "J-1"),
+  ("MASSBAND", "M-1"),
+  ("бРУС", "R-1"),
+]
+
 // The SKUs in a reply's list of products, with spaces between them.
 pub fn skus(reply: Reply, list: Str) -> Text {
   List.filled_by(reply.int_at("{list}.size"), at => reply.text_at("{list}.{at}.sku")).join(" ")

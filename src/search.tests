@@ -1,6 +1,8 @@
 import keys
 import server/scenarios { Reply }
-import ./scenes { admin, import_sample_catalog, skus, test_keys, with_server }
+import ./scenes {
+  admin, foreign_names, import_foreign_catalog, import_sample_catalog, skus, test_keys, with_server,
+}
 
 with scenarios
 with Keys, keys.KeyChecks = test_keys()
@@ -21,6 +23,22 @@ test "products are found by material, unit and price" {
     expect found(`pack_size = 2.88`) == "B-1"
     expect found(`material = "'; drop table product; --"`) == ""
     expect ask(`material = "trim"`).text_at("items.0.material") == "Trim"
+  })
+}
+
+test "a material beyond ASCII is found whatever its case, spaces and way of typing accents" {
+  with_server(() => {
+    import_foreign_catalog()
+    for (typed, sku) in foreign_names {
+      for operator in ["=", "contains", "starts_with"] {
+        expect found("material {operator} \"{typed}\"") == sku
+      }
+    }
+
+    expect found(`material in ("ÉTAI", "брус")`) == "F-2 R-1"
+    expect found(`material != "ÉTAI" and price < 4`) == "F-1 G-1"
+    expect found(`material = "Ètai"`) == "" and found(`material = "石膏ホート"`) == ""
+    expect ask(`material = "γύψος"`).text_at("items.0.material") == "Γύψος"
   })
 }
 

@@ -4,7 +4,8 @@ import server/scenarios { Reply, TestClient }
 import ./measure { Money }
 import ./model
 import ./scenes {
-  add_estimator, import_catalog, import_sample_catalog, job_body, line, test_keys, with_server,
+  add_estimator, foreign_names, import_catalog, import_foreign_catalog, import_sample_catalog,
+  job_body, line, test_keys, with_server,
 }
 
 with scenarios
@@ -91,6 +92,22 @@ test "a list is refused, and never short, if a material isn't sold in its unit" 
       expect reply.status() == 422 and reply.text_at("code") == "no_product"
       expect reply.text_at("field") == "takeoff[1]"
       expect ann.get("{path}.csv").status() == 422
+    }
+  })
+}
+
+test "a material beyond ASCII is bought whatever its case, spaces and way of typing accents" {
+  with_server(() => {
+    import_foreign_catalog()
+    ann = add_estimator("ann")
+    for (typed, sku) in foreign_names {
+      path = add_job(ann, [line(typed, "m", "1", "0")])
+      expect summary(ann.get(path), 0).starts_with("1 {sku}, needed")
+      expect csv.rows(ann.get("{path}.csv").body, ',')[1][..2] == [typed, sku]
+    }
+
+    for other in ["Ètai", "石膏ホート"] {
+      expect ann.get(add_job(ann, [line(other, "m", "1", "0")])).text_at("code") == "no_product"
     }
   })
 }
