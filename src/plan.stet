@@ -27,7 +27,7 @@ spec fn price_of(purchases: [Purchase]) -> Int {
 }
 
 // All that an estimator is promised about a line, apart from its being the cheapest.
-spec fn is_right(material: Material, line: Line) -> Bool {
+spec fn is_right(material: Material, line: Line, products: [Product]) -> Bool {
   material.takeoff == line
     and is_enough(material.needed.units, line.quantity, line.waste)
     and not is_enough(material.needed.units - line.unit.step.units, line.quantity, line.waste)
@@ -36,14 +36,16 @@ spec fn is_right(material: Material, line: Line) -> Bool {
     and material.covered >= material.needed
     and has_no_spare(material.purchases, material.needed)
     and material.cost.units == price_of(material.purchases)
-    and every purchase in material.purchases { purchase.product.is_for(line.material, line.unit) }
+    and every purchase in material.purchases {
+      products.has(purchase.product) and purchase.product.is_for(line.material, line.unit)
+    }
 }
 
 // Plans every line of a valid takeoff, or fails with the first that it can't.
 pub fn for_takeoff(lines: [Line], products: [Product]) -> Plan {
   claim if succeeds {
     result.materials.size == lines.size
-      and every at in 0..lines.size { is_right(result.materials[at], lines[at]) }
+      and every at in 0..lines.size { is_right(result.materials[at], lines[at], products) }
   }
 
   claim if succeeds {
@@ -63,7 +65,7 @@ pub fn for_takeoff(lines: [Line], products: [Product]) -> Plan {
 }
 
 fn for_line(line: Line, products: [Product]) -> Material {
-  claim if succeeds { is_right(result, line) }
+  claim if succeeds { is_right(result, line, products) }
 
   // Nobody runs out on site: the packs hold the takeoff and its waste, before any rounding.
   claim if succeeds {
