@@ -5,11 +5,10 @@
 // earlier set and one more pack. Two things keep the list short, however much is needed:
 // - A set is dropped if an earlier one, with filler, gets as much for the money (see Frontier).
 // - A set is dropped if its premium over the filler's price already rules out a saving.
-//
-// Sizes are in ten-thousandths of a unit, and prices in cents.
-import sorted { SortedMap }
+import sorted { Entry, SortedMap }
+import ./mixes { Pack, can_buy, is_cheapest, mix_price, mix_size }
 
-pub data Pack { size: Int, price: Int } where size >= 1 and price >= 0
+part proofs/cheapest
 
 // The problem is a knapsack, so some catalogs defeat any search. This bounds its time and memory.
 pub const max_tries = 5_000_000
@@ -17,24 +16,48 @@ pub const max_tries = 5_000_000
 pub data GaveUp {}
 
 // How much more the pack costs than as much filler would, times the filler's size.
-fn Pack.premium_over(self, filler: Pack) -> i128 {
-  i128(@price) * filler.size - i128(@size) * filler.price
+fn premium_over(pack: Pack, filler: Pack) -> i128 {
+  i128(pack.price) * filler.size - i128(pack.size) * filler.price
 }
 
 // The most that the sets seen so far can get for any sum of money, when topped up with filler. That
 // repeats with the filler's price, so each set is stored less all the filler that its price would
 // buy. Both the prices and the sizes in `steps` rise.
-type Frontier { filler: Pack, steps: SortedMap<Int, Int> = SortedMap() }
+type Frontier {
+  filler: Pack,
+  steps: SortedMap<Int, Int> = SortedMap(),
+  added: ProofOnly<List<Pack>> = proof_only([]),
+}
+  claim @filler.price >= 1 and @steps.is_valid()
+  claim every step in @steps.entries() {
+    any set in @added {
+      step.key == set.price % max(@filler.price, 1) and step.value == size_over_filler(set, @filler)
+    }
+  }
 
 // Adds a set and returns true, unless an earlier one gets as much for its price. Sets have to be
 // added cheapest first.
-fn Frontier.add(edit self, size: Int, price: Int) -> Bool {
-  rest_price = price % @filler.price
-  rest_size = i128(size) - i128(price / @filler.price) * @filler.size
+fn Frontier.add(edit self, set: Pack) -> Bool {
+  proved require every earlier in @added { earlier.price <= set.price }
+  claim @filler == old @filler
+  claim @added == if result { old @added + [set] } else { old @added }
+  claim result or has_stand_in(@added, @filler, set.size, set.price)
+
+  rest_price = set.price % @filler.price
+  rest_size = i128(set.size) - i128(set.price / @filler.price) * @filler.size
   if rest_size <= 0 { return false }  // Filler alone does as well.
 
   if @steps.iter().at_most(rest_price).descending().next() is some(below)
       and below.value >= rest_size {
+    prove every earlier in @added {
+      if earlier.price % @filler.price == below.key
+          and size_over_filler(earlier, @filler) == below.value {
+        buys(@filler, set.price - earlier.price, set.size - earlier.size)
+      }
+    } by {
+      rests_decide(earlier, set, @filler)
+    }
+
     return false
   }
 
@@ -43,6 +66,7 @@ fn Frontier.add(edit self, size: Int, price: Int) -> Bool {
   }
 
   _ = @steps.put(rest_price, Int(rest_size))
+  @added = proof_only(@added + [set])
   true
 }
 
@@ -51,65 +75,299 @@ data Extra { at: Size, pack: Pack, premium: i128 }
 
 // Leaves out each pack that a cheaper one and filler can stand in for. The lowest premium is first.
 fn useful_extras(packs: [Pack]) -> List<Extra> {
+  require packs.size >= 1 and packs[0].price >= 1
+  claim are_extras_of(result, packs, packs[0])
+  claim every j in 0..result.size {
+    every i in 0..j { result[i].premium <= result[j].premium }
+  }
+
   filler = packs[0]
-  var extras = List.filled_by(packs.size, at => Extra {
+  var all = List.filled_by(packs.size, at => Extra {
     at,
     pack: packs[at],
-    premium: packs[at].premium_over(filler),
+    premium: premium_over(packs[at], filler),
   })
 
-  var frontier = Frontier { filler }
-  extras.sort_by(extra => (extra.pack.price, -extra.pack.size))
-  extras.retain(extra => frontier.add(extra.pack.size, extra.pack.price))
+  spec unsorted = all
+  all.sort_by(extra => (extra.pack.price, -extra.pack.size))
+  prove every at in 0..packs.size { all.has(unsorted[at]) }
+  prove every pack in packs {
+    any extra in all { extra.pack == pack }
+  }
+
+  var frontier = Frontier { filler }, extras = List<Extra>()
+  for at, extra in all {
+    invariant frontier.filler == filler
+    invariant every set in frontier.added {
+      any useful in extras { useful.pack == set }
+    }
+
+    invariant every useful in extras { all[..at].has(useful) }
+    invariant every done in all[..at] {
+      has_stand_in(frontier.added, filler, done.pack.size, done.pack.price)
+    }
+
+    proof buys_nothing(filler, 0, 0)
+    if frontier.add(extra.pack) { extras.push(extra) }
+  }
+
   extras.sort_by(extra => extra.premium)
   extras
 }
 
 // A set of extras, which is the set at `parent` and one of the extra at `last`. Only extras up to
 // `last` are added to it, so that no set is listed in two orders.
-data ExtraSet { size: Int, parent: Size, last: Int }
+data ExtraSet { size: Int, price: ProofOnly<Int>, parent: Size, last: Int }
+
+// For each price, the largest set that costs that and hasn't been looked at yet.
+type Waiting = SortedMap<Int, ExtraSet>
 
 // Returns how many of each pack to buy. The first is the filler, and can't be free.
 fn search(packs: [Pack], needed: Size, most_tries: Size) -> List<Size> {
   require packs.size >= 1 and packs[0].price >= 1
+  require every pack in packs { premium_over(pack, packs[0]) >= 0 }
+  claim if succeeds {
+    result.size == packs.size and is_cheapest(packs, result, needed)
+  }
 
   filler = packs[0]
   extras = useful_extras(packs)
-  var frontier = Frontier { filler }
-  var kept = List<ExtraSet>()
-  var waiting = SortedMap<Int, ExtraSet>()  // For each price, the largest set that costs that.
-  _ = waiting.put(0, ExtraSet { size: 0, parent: 0, last: extras.size - 1 })
-  var best = 0, best_price = i128.max_value(), tries = 0
+  var frontier = Frontier { filler }, waiting: Waiting = SortedMap()
+  var kept: List<ExtraSet> = [
+    ExtraSet { size: 0, price: proof_only(0), parent: 0, last: extras.size - 1 },
+  ]
+  var price = 0, best = 0, best_price = i128(needed.ceil_div(filler.size)) * filler.price, tries = 0
+  prove every extra in extras { premium(extra.pack, filler) >= 0 and extra.pack.price >= 1 }
 
-  while waiting.pop_first() is some(next) and next.key < best_price {
-    (price, set) = (next.key, next.value)
-    if set.size > 0 and not frontier.add(set.size, price) { continue }
-    parent = kept.size
-    kept.push(set)
+  loop {
+    invariant frontier.filler == filler and waiting.is_valid()
+    invariant kept.size >= 1 and is_tree(kept, extras) and kept[kept.size - 1].price == price
+    invariant every set in frontier.added {
+      set.price <= price
+        and any other in kept { other.size == set.size and other.price == set.price }
+    }
 
-    short_by = max(needed - set.size, 0)
+    invariant every entry in waiting.entries() {
+      entry.key > price
+        and entry.key == entry.value.price
+        and is_built_on(entry.value, kept, extras)
+    }
+
+    invariant 0 <= best < kept.size and best_price == topped_up(kept[best], filler, needed)
+    invariant every at in 0..kept.size - 1 { best_price <= topped_up(kept[at], filler, needed) }
+    invariant Known { filler, kept, needed, budget: best_price - 1 }.has_listed(
+      waiting.entries(),
+      extras,
+      kept.size - 1,
+    )
+
+    spec (before, was) = (Known { filler, kept, needed, budget: best_price - 1 }, waiting.entries())
+    newest = kept.size - 1
+    short_by = max(needed - kept[newest].size, 0)
     total = i128(short_by.ceil_div(filler.size)) * filler.price + price
-    if total < best_price { (best, best_price) = (parent, total) }
+    prove total == topped_up(kept[newest], filler, needed)
+    if total < best_price { (best, best_price) = (newest, total) }
 
     // The rest can't cost less than it would at the filler's price per unit. So to save a cent,
     // another pack's premium has to fit in this.
     room = (best_price - 1 - price) * filler.size - i128(short_by) * filler.price
-    for last in 0..=set.last {
-      extra = extras[last]
-      if extra.premium > room { break }
-      tries += 1
-      if tries > most_tries { fail GaveUp {} }
-      larger = ExtraSet { size: set.size + extra.pack.size, parent, last }
-      edit rival = waiting.get_or_insert(price + extra.pack.price, larger)
-      if (larger.size, -larger.last) > (rival.size, -rival.last) { rival = larger }
+    tries += list_larger_sets(edit waiting, kept, extras, price, room)
+    if tries > most_tries { fail GaveUp {} }
+
+    spec (known, listed) =
+      (Known { filler, kept, needed, budget: best_price - 1 }, waiting.entries())
+    proof stays_listed(before, was, known, listed, extras, newest)
+    proof newest_is_listed(known, listed, extras, room)
+    next = pop_useful(edit waiting, edit frontier, best_price) else {
+      proof stays_listed_after_pop(known, listed, known, [], extras, frontier.added)
+      proof finishes(known, extras, packs)
+      break
+    }
+
+    price = next.key
+    kept.push(next.value)
+    proof stays_listed_after_pop(
+      known,
+      listed,
+      Known { filler, kept, needed, budget: best_price - 1 },
+      waiting.entries(),
+      extras,
+      frontier.added,
+    )
+  }
+
+  counts_of(packs, extras, kept, best, max(needed - kept[best].size, 0).ceil_div(filler.size))
+}
+
+// Adds each extra whose premium fits in `room` to the newest kept set, which costs `price`. Returns
+// how many it tried.
+fn list_larger_sets(
+  edit waiting: Waiting,
+  kept: [ExtraSet],
+  extras: [Extra],
+  price: Int,
+  room: i128,
+) -> Size {
+  proved require waiting.is_valid() and kept.size >= 1 and kept[kept.size - 1].price == price
+  proved require every j in 0..extras.size {
+    every i in 0..j { extras[i].premium <= extras[j].premium }
+  }
+
+  proved require every extra in extras { extra.pack.price >= 1 }
+  proved require every entry in waiting.entries() {
+    entry.key > price and entry.key == entry.value.price and is_built_on(entry.value, kept, extras)
+  }
+
+  claim waiting.is_valid() and result <= extras.size
+  claim every entry in waiting.entries() {
+    entry.key > price and entry.key == entry.value.price and is_built_on(entry.value, kept, extras)
+  }
+
+  claim every entry in (old waiting).entries() {
+    is_waiting(waiting.entries(), entry.value.size, entry.key)
+  }
+
+  claim every last in 0..extras.size {
+    if last <= kept[kept.size - 1].last and extras[last].premium <= room {
+      is_waiting(
+        waiting.entries(),
+        kept[kept.size - 1].size + extras[last].pack.size,
+        price + extras[last].pack.price,
+      )
     }
   }
 
-  var counts = List.filled(packs.size, Size(0))
-  counts[0] = max(needed - kept[best].size, 0).ceil_div(filler.size)
-  while best != 0 {
-    counts[extras[kept[best].last].at] += 1
-    best = kept[best].parent
+  parent = kept.size - 1
+  set = kept[parent]
+  for last in 0..set.last + 1 {
+    invariant waiting.is_valid() and last <= extras.size
+    invariant every entry in waiting.entries() {
+      entry.key > price
+        and entry.key == entry.value.price
+        and is_built_on(entry.value, kept, extras)
+    }
+
+    invariant every entry in (old waiting).entries() {
+      is_waiting(waiting.entries(), entry.value.size, entry.key)
+    }
+
+    invariant every done in 0..last {
+      is_waiting(
+        waiting.entries(),
+        set.size + extras[done].pack.size,
+        price + extras[done].pack.price,
+      )
+    }
+
+    extra = extras[last]
+    if extra.premium > room { return last }
+    larger_price = price + extra.pack.price
+    offer(edit waiting, larger_price, ExtraSet {
+      size: set.size + extra.pack.size,
+      price: proof_only(larger_price),
+      parent,
+      last,
+    })
+  }
+
+  set.last + 1
+}
+
+// Of two sets at one price, only the larger is worth a look.
+fn offer(edit waiting: Waiting, price: Int, set: ExtraSet) {
+  proved require waiting.is_valid()
+  claim waiting.is_valid() and is_waiting(waiting.entries(), set.size, price)
+  claim every entry in (old waiting).entries() {
+    is_waiting(waiting.entries(), entry.value.size, entry.key)
+  }
+
+  claim every entry in waiting.entries() {
+    (old waiting).entries().has(entry) or (entry.key == price and identical(entry.value, set))
+  }
+
+  edit rival = waiting.get_or_insert(price, set)
+  if (set.size, -set.last) > (rival.size, -rival.last) { rival = set }
+}
+
+// Takes sets off the queue until one has no stand-in. Returns none if they reach `best_price`
+// first.
+fn pop_useful(
+  edit waiting: Waiting,
+  edit frontier: Frontier,
+  best_price: i128,
+) -> Entry<Int, ExtraSet>? {
+  proved require waiting.is_valid()
+  proved require every entry in waiting.entries() {
+    every set in frontier.added { set.price <= entry.key }
+  }
+
+  claim waiting.is_valid() and frontier.filler == old frontier.filler
+  claim if result is some(next) {
+    (old waiting).entries().has(next)
+      and next.key < best_price
+      and frontier.added.size == (old frontier).added.size + 1
+      and frontier.added == (old frontier).added + [Pack { size: next.value.size, price: next.key }]
+      and every entry in waiting.entries() {
+        (old waiting).entries().has(entry) and entry.key > next.key
+      }
+  } else {
+    frontier.added == (old frontier).added
+  }
+
+  claim every entry in (old waiting).entries() {
+    entry.key >= best_price
+      or has_stand_in(frontier.added, frontier.filler, entry.value.size, entry.key)
+      or (result is not none and waiting.entries().has(entry))
+  }
+
+  loop {
+    invariant waiting.is_valid()
+      and frontier.filler == old frontier.filler
+      and frontier.added == (old frontier).added
+    invariant every entry in waiting.entries() { (old waiting).entries().has(entry) }
+    invariant every entry in (old waiting).entries() {
+      waiting.entries().has(entry)
+        or has_stand_in(frontier.added, frontier.filler, entry.value.size, entry.key)
+    }
+
+    next = try waiting.pop_first()
+    if next.key >= best_price { return none }
+    proof buys_nothing(frontier.filler, 0, 0)
+    if frontier.add(Pack { size: next.value.size, price: next.key }) { return next }
+  }
+}
+
+// Returns how many of each pack are in the kept set at `chosen`, with `fillers` more of the first.
+fn counts_of(
+  packs: [Pack],
+  extras: [Extra],
+  kept: [ExtraSet],
+  chosen: Size,
+  fillers: Size,
+) -> List<Size> {
+  require packs.size >= 1 and chosen < kept.size
+  proved require is_tree(kept, extras)
+  proved require every extra in extras { extra.at < packs.size and extra.pack == packs[extra.at] }
+  claim result.size == packs.size
+  claim mix_size(packs, result) == kept[chosen].size + fillers * packs[0].size
+  claim mix_price(packs, result) == kept[chosen].price + fillers * packs[0].price
+
+  var counts = List.filled(packs.size, Size(0)), at = chosen
+  spec zeros = counts
+  counts[0] = fillers
+  proof mixes.none_of_each(packs, zeros)
+  proof mixes.one_count_changes(packs, zeros, counts, 0)
+  while at != 0 {
+    invariant counts.size == packs.size and at < kept.size
+    invariant mix_size(packs, counts) + kept[at].size == kept[chosen].size + fillers * packs[0].size
+    invariant mix_price(packs, counts) + kept[at].price
+      == kept[chosen].price + fillers * packs[0].price
+
+    spec before = counts
+    pack_at = extras[kept[at].last].at
+    counts[pack_at] += 1
+    proof mixes.one_count_changes(packs, before, counts, pack_at)
+    at = kept[at].parent
   }
 
   counts
@@ -121,7 +379,7 @@ fn is_plainly_best(packs: [Pack], needed: Size) -> Bool {
   (first, next) = (packs[0], packs.get(1) else return true)
   first.size > needed
     or first.price == 0
-    or next.premium_over(first) >= i128(next.price) * next.size
+    or premium_over(next, first) >= i128(next.price) * next.size
 }
 
 fn total_price(packs: [Pack], counts: [Size]) -> i128 {

@@ -1,6 +1,7 @@
 // Chooses the packs for one material.
 import json { Json }
-import ./cheapest { Pack }
+import ./cheapest
+import ./mixes { Pack }
 import ./measure { Quantity, Unit }
 import ./product { Product, material_key }
 
