@@ -8,7 +8,7 @@
 import sorted { Entry, SortedMap }
 import ./mixes { Pack, can_buy, is_cheapest, mix_price, mix_size }
 
-part proofs/cheapest
+part proofs/cheapest, proofs/settling
 
 // The problem is a knapsack, so some catalogs defeat any search. This bounds its time and memory.
 pub const max_tries = 5_000_000
@@ -125,7 +125,7 @@ type Waiting = SortedMap<Int, ExtraSet>
 // Returns how many of each pack to buy. The first is the filler, and can't be free.
 fn search(packs: [Pack], needed: Size, most_tries: Size) -> List<Size> {
   require packs.size >= 1 and packs[0].price >= 1
-  require every pack in packs { premium_over(pack, packs[0]) >= 0 }
+  proved require every pack in packs { premium(pack, packs[0]) >= 0 }
   claim if succeeds {
     result.size == packs.size and is_cheapest(packs, result, needed)
   }
@@ -383,25 +383,57 @@ fn is_plainly_best(packs: [Pack], needed: Size) -> Bool {
 }
 
 fn total_price(packs: [Pack], counts: [Size]) -> i128 {
+  require counts.size <= packs.size
+  claim result == mix_price(packs, counts)
+
   var total: i128 = 0
-  for at, count in counts { total += i128(count) * packs[at].price }
+  for at, count in counts {
+    invariant total + mix_price(packs[at..], counts[at..]) == mix_price(packs, counts)
+
+    prove packs[at..][1..] == packs[at + 1..] and counts[at..][1..] == counts[at + 1..]
+    total += i128(count) * packs[at].price
+  }
+
   total
 }
 
 // A way to finish a mix, with `counts` of the packs from `at` on. `price` is the whole mix's.
 data Ending { at: Size, counts: List<Size>, price: i128 }
 
-// Returns how many of each pack to buy. The packs have to be in order of price per unit.
+// No pack has a better price per unit than one before it.
+pub spec fn is_in_order_of_value(packs: [Pack]) -> Bool {
+  every j in 0..packs.size {
+    every i in 0..j { premium(packs[j], packs[i]) >= 0 }
+  }
+}
+
+// Returns how many of each pack to buy.
 //
 // Next to a bulk pack every other has a high premium, so the search could rule little out. Such
 // packs are therefore settled first. Each takes as much as it can, and what's left over is covered
 // by one more of it or by the packs after it.
 pub fn count_packs(packs: [Pack], needed: Size, most_tries: Size = max_tries) -> List<Size> {
   require packs.size >= 1
+  proved require is_in_order_of_value(packs)
+  claim if succeeds {
+    result.size == packs.size and is_cheapest(packs, result, needed)
+  }
 
-  var counts = List.filled(packs.size, Size(0)), left = needed, spent: i128 = 0
-  var best = Ending { at: 0, counts: [], price: i128.max_value() }
+  var counts = List<Size>(), left = needed, spent: i128 = 0
+  first_alone: List<Size> = [needed.ceil_div(packs[0].size)]
+  var best = Ending { at: 0, counts: first_alone, price: total_price(packs, first_alone) }
   for at, pack in packs {
+    invariant counts.size == at and (at == 0 or left > 0)
+    invariant spent == mix_price(packs, counts) and left == needed - mix_size(packs, counts)
+    invariant best.at <= at and best.at + best.counts.size <= packs.size
+    invariant mix_size(packs, counts[..best.at] + best.counts) >= needed
+    invariant mix_price(packs, counts[..best.at] + best.counts) == best.price
+
+    // Any saving on the best so far would be made on what's left.
+    invariant every budget in 0..best.price {
+      if can_buy(packs, needed, budget) { can_buy(packs[at..], left, budget - spent) }
+    }
+
     is_settled = is_plainly_best(packs[at..], left)
     ending: List<Size> = if is_settled {
       [left.ceil_div(pack.size)]
@@ -410,17 +442,44 @@ pub fn count_packs(packs: [Pack], needed: Size, most_tries: Size = max_tries) ->
     }
 
     price = spent + total_price(packs[at..], ending)
+    proof mixes.mixes_add_up(packs, counts, ending)
+    prove counts[..at] == counts
     if price < best.price { best = Ending { at, counts: ending, price } }
-    if not is_settled { break }
+    if not is_settled {
+      prove not can_buy(packs, needed, best.price - 1) by {
+        mixes.buys_more(packs[at..], left, best.price - 1 - spent, left, price - 1 - spent)
+      }
 
-    counts[at] = left / pack.size
-    spent += i128(counts[at]) * pack.price
+      break
+    }
+
+    count = left / pack.size
+    prove packs[at..][1..] == packs[at + 1..]
+    prove price == spent + left.ceil_div(pack.size) * pack.price
+    prove every budget in 0..best.price {
+      if can_buy(packs, needed, budget) {
+        can_buy(packs[at + 1..], left % pack.size, budget - (spent + count * pack.price))
+      }
+    } by {
+      settles(packs[at..], left, budget - spent)
+    }
+
+    proof mixes.mixes_add_up(packs, counts, [count])
+    spec before = counts
+    counts.push(count)
+    prove counts[..best.at] == before[..best.at]
+    spent += i128(count) * pack.price
     left %= pack.size
     if spent >= best.price { break }
   }
 
+  prove not can_buy(packs, needed, best.price - 1)
   counts.truncate(best.at)
   counts.extend(best.counts)
+  spec mix = counts
   counts.grow_to(packs.size, 0)
+  prove counts == mix + counts[mix.size..]
+  proof mixes.mixes_add_up(packs, mix, counts[mix.size..])
+  proof mixes.none_of_each(packs[mix.size..], counts[mix.size..])
   counts
 }

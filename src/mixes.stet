@@ -59,3 +59,48 @@ pub proof fn one_count_changes(packs: [Pack], before: [Size], after: [Size], at:
     prove after[1..] == before[1..]
   }
 }
+
+pub proof fn mixes_add_up(packs: [Pack], first: [Size], rest: [Size]) {
+  require first.size <= packs.size
+  claim mix_size(packs, first + rest)
+    == mix_size(packs, first) + mix_size(packs[first.size..], rest)
+  claim mix_price(packs, first + rest)
+    == mix_price(packs, first) + mix_price(packs[first.size..], rest)
+
+  if first.size > 0 {
+    mixes_add_up(packs[1..], first[1..], rest)
+    prove (first + rest)[1..] == first[1..] + rest
+    prove packs[1..][first.size - 1..] == packs[first.size..]
+  }
+}
+
+pub proof fn buys_first_alone(packs: [Pack], count: Int, needed: Int, budget: Int) {
+  require packs.size >= 1,
+    count >= 0,
+    count * packs[0].size >= needed,
+    count * packs[0].price <= budget
+  decreases count
+  claim can_buy(packs, needed, budget)
+
+  if needed > 0 {
+    buys_first_alone(packs, count - 1, needed - packs[0].size, budget - packs[0].price)
+  }
+}
+
+pub proof fn buys_more(
+  packs: [Pack],
+  needed: Int,
+  budget: Int,
+  less_needed: Int,
+  more_budget: Int,
+) {
+  require less_needed <= needed, more_budget >= budget
+  decreases (packs.size, max(needed, 0))
+  claim if can_buy(packs, needed, budget) { can_buy(packs, less_needed, more_budget) }
+
+  if packs.size > 0 and needed > 0 {
+    spec (size, price) = (packs[0].size, packs[0].price)
+    buys_more(packs[1..], needed, budget, less_needed, more_budget)
+    buys_more(packs, needed - size, budget - price, less_needed - size, more_budget - price)
+  }
+}
