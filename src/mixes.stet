@@ -104,3 +104,18 @@ pub proof fn buys_more(
     buys_more(packs, needed - size, budget - price, less_needed - size, more_budget - price)
   }
 }
+
+// Whatever can be bought still can be with `count` more of any pack, and the money for them.
+pub proof fn buys_more_packs(packs: [Pack], at: Int, count: Int, needed: Int, budget: Int) {
+  require 0 <= at < packs.size, count >= 0, can_buy(packs, needed, budget)
+  decreases (packs.size, count, max(needed, 0))
+  claim can_buy(packs, needed + count * packs[at].size, budget + count * packs[at].price)
+
+  if at == 0 {
+    if count > 0 { buys_more_packs(packs, 0, count - 1, needed, budget) }
+  } else if can_buy(packs[1..], needed, budget) {
+    buys_more_packs(packs[1..], at - 1, count, needed, budget)
+  } else {
+    buys_more_packs(packs, at, count, needed - packs[0].size, budget - packs[0].price)
+  }
+}

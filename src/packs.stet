@@ -1,9 +1,11 @@
 // Chooses the packs for one material.
 import json { Json }
 import ./cheapest
-import ./mixes { Pack }
+import ./mixes { Pack, can_buy, mix_price, mix_size }
 import ./measure { Quantity, Unit }
 import ./product { Product, material_key }
+
+part proofs/packs
 
 pub data Purchase { product: Product, packs: Size }
 pub Purchase is Json
@@ -13,6 +15,19 @@ pub type Refusal = no_product | too_many_mixes
 // How much the purchases hold, in ten-thousandths of their unit.
 pub spec fn covered(purchases: [Purchase]) -> Int {
   purchases.sum(purchase => purchase.packs * purchase.product.pack_size.units)
+}
+
+// What the purchases cost, in cents.
+pub spec fn price_of(purchases: [Purchase]) -> Int {
+  purchases.sum(purchase => purchase.packs * purchase.product.price.units)
+}
+
+// Each product is one of the catalog's, at its own size and price, and is of this material and
+// unit.
+pub spec fn are_from(purchases: [Purchase], catalog: [Product], material: Str, unit: Unit) -> Bool {
+  every purchase in purchases {
+    catalog.has(purchase.product) and purchase.product.is_for(material, unit)
+  }
 }
 
 // Taking away any one pack would leave less than is needed.
@@ -32,9 +47,10 @@ pub fn choose(catalog: [Product], material: Str, unit: Unit, needed: Quantity) -
     covered(result) >= needed.units and has_no_spare(result, needed)
   }
 
-  claim if succeeds {
-    every purchase in result {
-      catalog.has(purchase.product) and purchase.product.is_for(material, unit)
+  claim if succeeds { are_from(result, catalog, material, unit) }
+  claim every rival: List<Purchase> {
+    if succeeds and are_from(rival, catalog, material, unit) and covered(rival) >= needed.units {
+      price_of(result) <= price_of(rival)
     }
   }
 
@@ -49,6 +65,16 @@ pub fn choose(catalog: [Product], material: Str, unit: Unit, needed: Quantity) -
   offers.sort_with((a, b) => a.is_better_value_than(b))
   packs = offers.map(offer => Pack { size: offer.pack_size.units, price: offer.price.units })
   counts = cheapest.count_packs(packs, needed.units) catch _ { fail Refusal.too_many_mixes }
+  prove are_packs_of(packs, offers)
+  prove every rival: List<Purchase> {
+    if are_from(rival, catalog, material, unit) and covered(rival) >= needed.units {
+      price_of(rival) >= mix_price(packs, counts)
+    }
+  } by {
+    costs_at_least(rival, offers, packs, needed.units, mix_price(packs, counts))
+  }
+
+  proof purchases_are_the_mix(as_purchases(offers, counts), offers, packs, counts)
   fit(offers, counts, needed)
 }
 
@@ -58,10 +84,12 @@ fn fit(offers: [Product], counts: [Size], needed: Quantity) -> List<Purchase> {
   require 1 <= offers.size == counts.size
   claim covered(result) >= needed.units and has_no_spare(result, needed)
   claim every purchase in result { offers.has(purchase.product) }
+  spec given = as_purchases(offers, counts)
+  claim if covered(given) >= needed.units { price_of(result) <= price_of(given) }
 
   var purchases = List<Purchase>(), total = 0
   for at in 0..offers.size {
-    invariant total == covered(purchases)
+    invariant total == covered(purchases) and purchases == given[..at]
 
     purchases.push(Purchase { product: offers[at], packs: counts[at] })
     total += counts[at] * offers[at].pack_size.units
@@ -80,7 +108,7 @@ fn fit(offers: [Product], counts: [Size], needed: Quantity) -> List<Purchase> {
 // Takes out packs that hold up to `surplus` in all, until none of those left would fit in the rest.
 fn without_spares(purchases: [Purchase], surplus: Size) -> List<Purchase> {
   spec least = covered(purchases) - surplus
-  claim covered(result) >= least
+  claim covered(result) >= least and price_of(result) <= price_of(purchases)
   claim every purchase in result {
     purchase.packs >= 1 and covered(result) - purchase.product.pack_size.units < least
   }
@@ -92,6 +120,7 @@ fn without_spares(purchases: [Purchase], surplus: Size) -> List<Purchase> {
   var kept = List<Purchase>(), left: Int = surplus
   for at, purchase in purchases {
     invariant left >= 0 and covered(kept) - left == covered(purchases[..at]) - surplus
+    invariant price_of(kept) <= price_of(purchases[..at])
     invariant every earlier in kept {
       earlier.packs >= 1 and earlier.product.pack_size.units > left
     }

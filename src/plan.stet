@@ -1,10 +1,12 @@
 // Turns a takeoff into what to buy, and prices it.
 import json { Json }
-import ./measure { Amount, Cost, Money, Quantity }
-import ./packs { Purchase, covered, has_no_spare }
+import ./measure { Amount, Cost, Money, Quantity, Unit }
+import ./packs { Purchase, are_from, covered, has_no_spare, price_of }
 import ./product { Product, material_key }
 import ./takeoff { Line }
 import ./waste { is_enough }
+
+part proofs/plan
 
 // What to buy for one line of a takeoff. `covered` is how much the purchases hold.
 pub data Material {
@@ -22,11 +24,21 @@ pub data Plan { materials: List<Material>, total: Cost }
 pub type Reason = no_product | too_many_mixes | too_costly
 pub data Unplanned { at: Size, reason: Reason }
 
-spec fn price_of(purchases: [Purchase]) -> Int {
-  purchases.sum(purchase => purchase.packs * purchase.product.price.units)
+// Whether buying these would do for a line: they're its own products, and hold its takeoff and
+// waste.
+spec fn would_do(purchases: [Purchase], line: Line, products: [Product]) -> Bool {
+  are_from(purchases, products, line.material, line.unit)
+    and is_enough(covered(purchases), line.quantity, line.waste)
 }
 
-// All that an estimator is promised about a line, apart from its being the cheapest.
+// Nothing that would do for the line costs less than `cents`.
+spec fn costs_at_least(line: Line, products: [Product], cents: Int) -> Bool {
+  every rival: List<Purchase> {
+    if would_do(rival, line, products) { price_of(rival) >= cents }
+  }
+}
+
+// All that an estimator is promised about a line.
 spec fn is_right(material: Material, line: Line, products: [Product]) -> Bool {
   material.takeoff == line
     and is_enough(material.needed.units, line.quantity, line.waste)
@@ -36,9 +48,8 @@ spec fn is_right(material: Material, line: Line, products: [Product]) -> Bool {
     and material.covered >= material.needed
     and has_no_spare(material.purchases, material.needed)
     and material.cost.units == price_of(material.purchases)
-    and every purchase in material.purchases {
-      products.has(purchase.product) and purchase.product.is_for(line.material, line.unit)
-    }
+    and would_do(material.purchases, line, products)
+    and costs_at_least(line, products, material.cost.units)
 }
 
 // Plans every line of a valid takeoff, or fails with the first that it can't.
@@ -79,6 +90,12 @@ fn for_line(line: Line, products: [Product]) -> Material {
       :no_product => Reason.no_product
       :too_many_mixes => Reason.too_many_mixes
     }
+  }
+
+  prove every rival: List<Purchase> {
+    if would_do(rival, line, products) { covered(rival) >= needed.units }
+  } by {
+    covers_needed(rival, line, products, needed)
   }
 
   held = purchases.sum(purchase => purchase.packs * purchase.product.pack_size.units)

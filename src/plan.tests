@@ -1,4 +1,4 @@
-import ./measure { PackSize, Price, Unit }
+import ./measure { PackSize, Price }
 import ./model
 import ./waste { Waste }
 
