@@ -6,7 +6,7 @@
 // - A set is dropped if an earlier one, with filler, gets as much for the money (see Frontier).
 // - A set is dropped if its premium over the filler's price already rules out a saving.
 import sorted { Entry, SortedMap }
-import ./mixes { Pack, can_buy, is_cheapest, mix_price, mix_size }
+import ./mixes { Pack, can_buy, is_cheapest, mix_price, mix_size, price_alone }
 
 part proofs/cheapest, proofs/settling
 
@@ -76,7 +76,7 @@ data Extra { at: Size, pack: Pack, premium: i128 }
 // Leaves out each pack that a cheaper one and filler can stand in for. The lowest premium is first.
 fn useful_extras(packs: [Pack]) -> List<Extra> {
   require packs.size >= 1 and packs[0].price >= 1
-  claim are_extras_of(result, packs, packs[0])
+  claim result.size <= packs.size and are_extras_of(result, packs, packs[0])
   claim every j in 0..result.size {
     every i in 0..j { result[i].premium <= result[j].premium }
   }
@@ -97,7 +97,7 @@ fn useful_extras(packs: [Pack]) -> List<Extra> {
 
   var frontier = Frontier { filler }, extras = List<Extra>()
   for at, extra in all {
-    invariant frontier.filler == filler
+    invariant frontier.filler == filler and extras.size <= at
     invariant every set in frontier.added {
       any useful in extras { useful.pack == set }
     }
@@ -130,6 +130,9 @@ fn search(packs: [Pack], needed: Size, most_tries: Size) -> List<Size> {
     result.size == packs.size and is_cheapest(packs, result, needed)
   }
 
+  // It looks at each price once, and only at those below the filler's alone.
+  claim if fails and needed >= 1 { packs.size * price_alone(packs[0], needed) > most_tries }
+
   filler = packs[0]
   extras = useful_extras(packs)
   var frontier = Frontier { filler }, waiting: Waiting = SortedMap()
@@ -141,6 +144,8 @@ fn search(packs: [Pack], needed: Size, most_tries: Size) -> List<Size> {
 
   loop {
     invariant frontier.filler == filler and waiting.is_valid()
+    invariant tries <= price * packs.size and best_price <= price_alone(filler, needed)
+    invariant needed == 0 or price < price_alone(filler, needed)
     invariant kept.size >= 1 and is_tree(kept, extras) and kept[kept.size - 1].price == price
     invariant every set in frontier.added {
       set.price <= price
@@ -172,6 +177,7 @@ fn search(packs: [Pack], needed: Size, most_tries: Size) -> List<Size> {
     // another pack's premium has to fit in this.
     room = (best_price - 1 - price) * filler.size - i128(short_by) * filler.price
     tries += list_larger_sets(edit waiting, kept, extras, price, room)
+    prove tries <= (price + 1) * packs.size
     if tries > most_tries { fail GaveUp {} }
 
     spec (known, listed) =
@@ -419,6 +425,10 @@ pub fn count_packs(packs: [Pack], needed: Size, most_tries: Size = max_tries) ->
     result.size == packs.size and is_cheapest(packs, result, needed)
   }
 
+  claim if fails {
+    packs.size >= 2 and any pack in packs { packs.size * price_alone(pack, needed) > most_tries }
+  }
+
   var counts = List<Size>(), left = needed, spent: i128 = 0
   first_alone: List<Size> = [needed.ceil_div(packs[0].size)]
   var best = Ending { at: 0, counts: first_alone, price: total_price(packs, first_alone) }
@@ -432,6 +442,10 @@ pub fn count_packs(packs: [Pack], needed: Size, most_tries: Size = max_tries) ->
     // Any saving on the best so far would be made on what's left.
     invariant every budget in 0..best.price {
       if can_buy(packs, needed, budget) { can_buy(packs[at..], left, budget - spent) }
+    }
+
+    prove (packs.size - at) * price_alone(pack, left) <= packs.size * price_alone(pack, needed) by {
+      mixes.less_costs_less(pack, left, needed)
     }
 
     is_settled = is_plainly_best(packs[at..], left)

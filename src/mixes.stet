@@ -33,6 +33,9 @@ pub spec fn mix_price(packs: [Pack], counts: [Size]) -> Int {
   counts[0] * packs[0].price + mix_price(packs[1..], counts[1..])
 }
 
+// What it costs to cover `needed` with one kind of pack.
+pub spec fn price_alone(pack: Pack, needed: Int) -> Int { needed.ceil_div(pack.size) * pack.price }
+
 // The mix holds enough, and a cent less wouldn't buy enough.
 pub spec fn is_cheapest(packs: [Pack], counts: [Size], needed: Int) -> Bool {
   mix_size(packs, counts) >= needed and not can_buy(packs, needed, mix_price(packs, counts) - 1)
@@ -118,4 +121,11 @@ pub proof fn buys_more_packs(packs: [Pack], at: Int, count: Int, needed: Int, bu
   } else {
     buys_more_packs(packs, at, count, needed - packs[0].size, budget - packs[0].price)
   }
+}
+
+pub proof fn less_costs_less(pack: Pack, less: Int, more: Int) {
+  require 0 <= less <= more
+  claim 0 <= price_alone(pack, less) <= price_alone(pack, more)
+
+  prove 0 <= less.ceil_div(pack.size) <= more.ceil_div(pack.size)
 }

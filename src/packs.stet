@@ -37,6 +37,26 @@ pub spec fn has_no_spare(purchases: [Purchase], needed: Quantity) -> Bool {
   }
 }
 
+pub spec fn is_sold(catalog: [Product], material: Str, unit: Unit) -> Bool {
+  any product in catalog { product.is_for(material, unit) }
+}
+
+// The search can only give up if there are several products, and their number times the cents that
+// one of them would cost alone is over 5 million. It seldom does even then.
+pub spec fn has_many_mixes(
+  catalog: [Product],
+  material: Str,
+  unit: Unit,
+  needed: Quantity,
+) -> Bool {
+  choices = catalog.count(product => product.is_for(material, unit))
+  choices >= 2 and any product in catalog {
+    product.is_for(material, unit)
+      and choices * (needed.units.ceil_div(product.pack_size.units) * product.price.units)
+        > 5_000_000
+  }
+}
+
 pub fn supplies(product: Product, material: Str, unit: Unit) -> Bool {
   product.unit == unit and material_key(product.material) == material_key(material)
 }
@@ -54,16 +74,15 @@ pub fn choose(catalog: [Product], material: Str, unit: Unit, needed: Quantity) -
     }
   }
 
-  // It only says that there's no product if that's so.
-  claim if fails Refusal.no_product {
-    every product in catalog { not product.is_for(material, unit) }
-  }
+  claim (fails Refusal.no_product) == (needed > 0 and not is_sold(catalog, material, unit))
+  claim if fails Refusal.too_many_mixes { has_many_mixes(catalog, material, unit, needed) }
 
   if needed == 0 { return [] }
   var offers = catalog.filter(product => supplies(product, material, unit))
   if offers.is_empty() { fail Refusal.no_product }
   offers.sort_with((a, b) => a.is_better_value_than(b))
   packs = offers.map(offer => Pack { size: offer.pack_size.units, price: offer.price.units })
+  prove packs.size == catalog.count(product => product.is_for(material, unit))
   counts = cheapest.count_packs(packs, needed.units) catch _ { fail Refusal.too_many_mixes }
   prove are_packs_of(packs, offers)
   prove every rival: List<Purchase> {

@@ -1,7 +1,7 @@
 // Turns a takeoff into what to buy, and prices it.
 import json { Json }
 import ./measure { Amount, Cost, Money, Quantity, Unit }
-import ./packs { Purchase, are_from, covered, has_no_spare, price_of }
+import ./packs { Purchase, are_from, covered, has_many_mixes, has_no_spare, is_sold, price_of }
 import ./product { Product, material_key }
 import ./takeoff { Line }
 import ./waste { is_enough }
@@ -52,23 +52,65 @@ spec fn is_right(material: Material, line: Line, products: [Product]) -> Bool {
     and costs_at_least(line, products, material.cost.units)
 }
 
+spec fn total_of(materials: [Material]) -> Int { materials.sum(material => material.cost.units) }
+
+spec fn are_right(materials: [Material], lines: [Line], products: [Product]) -> Bool {
+  materials.size == lines.size
+    and every at in 0..lines.size { is_right(materials[at], lines[at], products) }
+}
+
+// A total has to be under this many cents.
+const too_many_cents = 1_000_000_000_000_000
+
+// Whether it's true of a line, once the lines before it have cost `spent`.
+spec fn Reason.holds(self, line: Line, products: [Product], spent: Int) -> Bool {
+  line.quantity > 0 and match self {
+    :no_product => not is_sold(products, line.material, line.unit)
+    :too_many_mixes => waste.quantity_needed(line.quantity, line.waste, line.unit) is some(needed)
+      and has_many_mixes(products, line.material, line.unit, needed)
+    :too_costly => is_sold(products, line.material, line.unit)
+      and costs_at_least(line, products, too_many_cents - spent)
+  }
+}
+
 // Plans every line of a valid takeoff, or fails with the first that it can't.
 pub fn for_takeoff(lines: [Line], products: [Product]) -> Plan {
-  claim if succeeds {
-    result.materials.size == lines.size
-      and every at in 0..lines.size { is_right(result.materials[at], lines[at], products) }
-  }
+  claim if succeeds { are_right(result.materials, lines, products) }
+  claim if succeeds { result.total.units == total_of(result.materials) }
 
-  claim if succeeds {
-    result.total.units == result.materials.sum(material => material.cost.units)
+  // The reason is true of the line that it names, and all the lines before that could be bought.
+  claim if fails Unplanned { at, reason } {
+    at < lines.size and any earlier: List<Material> {
+      are_right(earlier, lines[..at], products)
+        and total_of(earlier) < too_many_cents
+        and reason.holds(lines[at], products, total_of(earlier))
+    }
   }
 
   by_material = products.group_by(product => material_key(product.material))
   var materials = List<Material>(), total: Cost = 0
   for at, line in lines {
+    invariant are_right(materials, lines[..at], products) and total.units == total_of(materials)
+
     offers: [Product] = by_material.get(material_key(line.material)) else []
-    material = for_line(line, offers) catch reason { fail Unplanned { at, reason } }
-    total = Cost.of(total + material.cost) else fail Unplanned { at, reason: :too_costly }
+    prove every product in offers { products.has(product) }
+    prove every product in products {
+      if product.is_for(line.material, line.unit) { offers.has(product) }
+    }
+
+    prove offers.count(product => product.is_for(line.material, line.unit))
+      == products.count(product => product.is_for(line.material, line.unit))
+    material = for_line(line, offers) catch reason {
+      prove reason.holds(line, products, total_of(materials))
+      fail Unplanned { at, reason }
+    }
+
+    prove is_right(material, line, products)
+    total = Cost.of(total + material.cost) else {
+      prove Reason.too_costly.holds(line, products, total_of(materials))
+      fail Unplanned { at, reason: :too_costly }
+    }
+
     materials.push(material)
   }
 
@@ -77,6 +119,7 @@ pub fn for_takeoff(lines: [Line], products: [Product]) -> Plan {
 
 fn for_line(line: Line, products: [Product]) -> Material {
   claim if succeeds { is_right(result, line, products) }
+  claim if fails Reason(reason) { reason.holds(line, products, 0) }
 
   // Nobody runs out on site: the packs hold the takeoff and its waste, before any rounding.
   claim if succeeds {
@@ -105,6 +148,7 @@ fn for_line(line: Line, products: [Product]) -> Material {
 
 pub fn cost_of(purchases: [Purchase]) -> Cost? {
   claim if result is some(cost) { cost.units == price_of(purchases) }
+  claim (result is none) == (price_of(purchases) >= too_many_cents)
 
   cents = purchases.sum(purchase => i128(purchase.packs) * purchase.product.price.units)
   Cost.of(Money.units(try Int.of(cents)))

@@ -44,3 +44,28 @@ test "a tie in price gets the same mix whatever the order of the catalog" {
   while not rest.is_empty() { catalog.push(rest.remove(each(0..rest.size))) }
   expect for_takeoff(takeoff, catalog) == first
 }
+
+test "a refusal names the first line that can't be planned, and its own reason" {
+  catalog = [offer("T", "Trim", :m, 1, 1), offer("G", "Gold", :m, 0.0001, 10_000_000)]
+  (fine, unsold, dear) = (line("Trim", :m, 1), line("Trim", :m2, 1), line("Gold", :m, 100))
+  expect for_takeoff([unsold, dear], catalog) fails Unplanned { at: 0, reason: :no_product }
+  expect for_takeoff([fine, dear, unsold], catalog) fails Unplanned { at: 1, reason: :too_costly }
+  expect for_takeoff([line("Glue", :m, 0), fine, unsold], catalog) fails Unplanned {
+    at: 2,
+    reason: :no_product,
+  }
+}
+
+test "the largest total is planned, and a cent more is refused" {
+  catalog = [offer("G", "Gold", :m, 0.0001, 10_000_000), offer("T", "Trim", :m, 1, 0.01)]
+  lines = [line("Gold", :m, 99.9999), line("Trim", :m, 100_000_000)]
+  nails = line("Nails", :piece, 1)
+  expect for_takeoff(
+    lines + [nails],
+    catalog + [offer("N", "Nails", :piece, 1, 8_999_999.99)],
+  ).total == 9_999_999_999_999.99
+  expect for_takeoff(
+    lines + [nails],
+    catalog + [offer("N", "Nails", :piece, 1, 9_000_000)],
+  ) fails Unplanned { at: 2, reason: :too_costly }
+}

@@ -120,6 +120,7 @@ test "a total that's too large is refused" {
     two_lines = add_job(ann, [line("Gold", "m", "60", "0"), line("Gold", "m2", "60", "0")])
     expect ann.get(one_line).text_at("code") == "too_costly"
     expect ann.get(two_lines).text_at("code") == "too_costly"
+    expect ann.get(two_lines).text_at("field") == "takeoff[1]"
   })
 }
 

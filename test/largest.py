@@ -158,9 +158,9 @@ def check_hard_material():
     sizes = rng.sample(range(500_000_000, 1_000_000_000, 2), 40)
     read_json(import_catalog(FIRST, [f"H{n},h,Hard,m,{n / 10_000},{n / 100}" for n in sizes]))
     line = {"material": "Hard", "unit": "m", "quantity": 7_777_777.7777, "waste": "0"}
-    job = read_json(add_job([line]), 201)["id"]
+    job = read_json(add_job([{**line, "material": "Unused", "quantity": 0}, line]), 201)["id"]
     refusal = read_json(call("GET", f"{FIRST}/jobs/{job}/shopping-list"), 422)
-    assert refusal["code"] == "too_many_mixes"
+    assert (refusal["code"], refusal["field"]) == ("too_many_mixes", "takeoff[1]")
 
 
 servers = [
