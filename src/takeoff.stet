@@ -2,7 +2,8 @@
 import error
 import json { Json }
 import sql { Row }
-import ./measure { Quantity, Unit }
+import unicode
+import ./measure { Amount, Quantity, Unit }
 import ./product { Name, material_key }
 import ./waste { Waste }
 
@@ -12,8 +13,22 @@ pub Line is Row
 
 pub type Takeoff = List<Line> where it.size <= 1_000, "can't have over 1,000 lines"
 
+spec fn Line.repeats(self, earlier: Line) -> Bool {
+  @unit == earlier.unit and unicode.name_key(@material) == unicode.name_key(earlier.material)
+}
+
+// No line has an earlier one's material and unit, or needs more than the largest quantity.
+pub spec fn is_valid(takeoff: [Line]) -> Bool {
+  every at in 0..takeoff.size {
+    waste.is_enough(Amount(100_000_000).units, takeoff[at].quantity, takeoff[at].waste)
+      and every earlier in 0..at { not takeoff[at].repeats(takeoff[earlier]) }
+  }
+}
+
 // Fails with a 400 that names the first line that couldn't be planned from any catalog.
 pub fn validate(takeoff: [Line]) {
+  claim succeeds == is_valid(takeoff)
+
   var seen = Set<(Text, Unit)>()
   for at, line in takeoff {
     // Two lines would be rounded up apart, and between them could have a pack to spare.
