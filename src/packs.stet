@@ -78,9 +78,8 @@ pub fn choose(catalog: [Product], material: Str, unit: Unit, needed: Quantity) -
   claim if fails Refusal.too_many_mixes { has_many_mixes(catalog, material, unit, needed) }
 
   if needed == 0 { return [] }
-  var offers = catalog.filter(product => supplies(product, material, unit))
+  offers = best_value_first(catalog.filter(product => supplies(product, material, unit)))
   if offers.is_empty() { fail Refusal.no_product }
-  offers.sort_with((a, b) => a.is_better_value_than(b))
   packs = offers.map(offer => Pack { size: offer.pack_size.units, price: offer.price.units })
   prove packs.size == catalog.count(product => product.is_for(material, unit))
   counts = cheapest.count_packs(packs, needed.units) catch _ { fail Refusal.too_many_mixes }
@@ -95,6 +94,11 @@ pub fn choose(catalog: [Product], material: Str, unit: Unit, needed: Quantity) -
 
   proof purchases_are_the_mix(as_purchases(offers, counts), offers, packs, counts)
   fit(offers, counts, needed)
+}
+
+fn best_value_first(take products: List<Product>) -> List<Product> {
+  products.sort_with((a, b) => a.is_better_value_than(b))
+  products
 }
 
 // Starts from `counts` packs of each offer, adds packs of the first until there's enough, and takes
