@@ -8,3 +8,9 @@ limits src/main.stet
   // One file says which rows a statement can reach. Plain SQL can reach any.
   only src/access may use server/tables
   nobody may use db.unchecked
+
+  // The library's other opt-outs could reach another estimator's rows.
+  only src/catalog may use db.bulk_transaction
+  only src/access may use auth.by_hash, auth.by_proof_lookup
+  only src/main may use Tls.any_name, Tls.any_trust
+  nobody may use other opt-outs

@@ -92,7 +92,15 @@ pub Jobs is row_ids.Table {
   fn column() -> row_ids.Column { Jobs.whole().ids_in("id") }
 }
 
-pub fn own_jobs(caller: SignedIn<Text>) -> sql.Writable<Jobs> { Jobs.writable(caller.owner()) }
+pub fn own_jobs(caller: SignedIn<Text>) -> sql.Writable<Jobs> {
+  claim before tables.OfMember.writable<Jobs>(member, _) {
+    any http.SignedIn<Text>.owner(asked) returned owner {
+      asked.id == caller.id and owner == member
+    }
+  }
+
+  Jobs.writable(caller.owner())
+}
 
 pub type TakeoffLines {}
 

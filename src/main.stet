@@ -9,6 +9,7 @@ import system
 import server/config
 import server/db { Db, Tx }
 import server/http
+import server/tables
 import ./access { Role }
 import ./accounts
 import ./catalog
@@ -17,6 +18,25 @@ import ./database
 import ./jobs
 import ./search
 import ./shopping
+
+// Every route asks for jobs as the caller who signed in to that request.
+claim before access.own_jobs(caller) inside http.run_route {
+  any http.Call<http.SignedIn<Text>>.verified returned admitted { admitted.id == caller.id }
+}
+
+// There's no other way to a job or its lines, even for staff.
+claim never uses tables.OfMember.writable except [access.own_jobs]
+claim never uses tables.OfMember.readable
+claim never uses tables.OfMember.as_parents
+
+claim never uses tables.OfMember.whole except [
+  access.sign_in,
+  access.accounts_for_staff,
+  access.Jobs.column,
+]
+
+claim never uses tables.OfParent.under except [access.own_lines]
+claim never uses tables.OfParent.whole
 
 fn add_routes(edit router: http.Router<Text>) {
   accounts.add_routes(edit router)

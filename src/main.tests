@@ -1,5 +1,6 @@
 import server/access_test { Customer }
 import server/scenarios { anonymous }
+import server/two_worlds
 import ./scenes {
   add_estimator, admin, import_sample_catalog, job_body, line, test_keys, with_server,
 }
@@ -40,4 +41,61 @@ test "each route keeps estimators apart" {
     :untested("PUT /catalog"),  // Only staff can call these, which other tests check.
     :untested("/accounts/*"),
   ])
+}
+
+fn loft() -> Text { job_body("Loft", [line("Trim", "m", "18", "1/10")]) }
+
+test "neither another estimator nor staff can tell what's in a job" {
+  set_time_limit(5m)
+  two_worlds.run(with_server, worlds => {
+    import_sample_catalog()
+    (ann, bo) = (add_estimator("ann"), add_estimator("bo"))
+    _ = bo.post("/jobs", loft())
+
+    // Only the first has a shopping list, so a refusal would tell them apart too.
+    vault = job_body("Vault", [line("Gold", "m2", "7", "0"), line("Board", "m2", "5", "1/3")])
+    _ = worlds.secretly_either(
+      owner: ann,
+      outsiders: [bo, admin(), anonymous()],
+      () => ann.post("/jobs", loft()),
+      () => ann.post("/jobs", vault),
+    )
+  })
+}
+
+test "nor can they tell that there is one, except by the id of their own next job" {
+  set_time_limit(5m)
+  two_worlds.run(
+    with_server,
+    worlds => {
+      import_sample_catalog()
+      (ann, bo) = (add_estimator("ann"), add_estimator("bo"))
+      _ = bo.post("/jobs", loft())
+      _ = worlds.secretly(
+        owner: ann,
+        outsiders: [bo, admin(), anonymous()],
+        () => ann.post("/jobs", loft()),
+      )
+      worlds.also_get(["/jobs?limit=1"])
+    },
+    except: ["POST /jobs"],
+  )
+}
+
+test "neither another estimator nor staff can change a job, or replay the request that added it" {
+  with_server(() => {
+    import_sample_catalog()
+    ann = add_estimator("ann")
+    added = ann.with_header("idempotency-key", "k").post("/jobs", loft())
+    path = "/jobs/{added.int_at("id")}"
+    for other in [add_estimator("bo"), admin()] {
+      expect other.put(path, job_body("Mine", [])).status() == 404
+      expect other.delete(path).status() == 404
+      own = other.with_header("idempotency-key", "k").post("/jobs", loft())
+      expect own.int_at("id") != added.int_at("id")
+      expect other.delete("/jobs/{own.int_at("id")}").status() == 204
+    }
+
+    expect ann.get(path).body == added.body
+  })
 }
