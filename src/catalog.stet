@@ -2,7 +2,7 @@
 import codec
 import json { Json }
 import sha256
-import server/db { Tx }
+import server/db { Db, Tx }
 import server/http { SignedIn, Staff }
 import server/row
 import server/verbs { Verbs }
@@ -23,9 +23,20 @@ pub fn current_version(edit tx: Tx) -> Text {
   row.required(tx.one<Text>("select version from {access.catalog()}"))
 }
 
-fn find_kept() -> Frozen<Compressed>? { Kept.find(db.snapshot(tx => current_version(edit tx))) }
+// Whether the database has had this version during the call, so that it isn't a stale one.
+spec fn is_current(version: Str) -> Bool {
+  any current_version(_) returned stored { stored == version }
+}
+
+fn find_kept() -> Frozen<Compressed>? {
+  claim if succeeds and result is some(kept) { is_current(kept.version) }
+
+  compressed.find(db.snapshot(tx => current_version(edit tx)))
+}
 
 fn show_catalog(_: SignedIn<Text>, request: http.Request) -> http.Response {
+  claim before Compressed.response_for(sent, _) { is_current(sent.version) }
+
   // The request whose turn came first may have done the work, so look again before doing it.
   kept = find_kept() else compressed.in_turn(() => find_kept() else restore(request))
   kept.response_for(request)
@@ -33,12 +44,20 @@ fn show_catalog(_: SignedIn<Text>, request: http.Request) -> http.Response {
 
 // For a server that has restarted since the import, or that didn't make it.
 fn restore(request: http.Request) -> Frozen<Compressed> {
+  claim if succeeds { is_current(result.version) }
+
+  // The version and the products are read at one moment.
+  claim db.snapshot.calls.size <= 1
+  claim never uses Db except [db.snapshot, Tx.one, Tx.all]
+
   edition = db.snapshot(tx => Edition {
     version: current_version(edit tx),
     products: tx.all<Product>("select * from {access.products()} order by sku"),
   })
 
+  prove is_current(edition.version)
   restored = request.compute(() => Frozen.of(Compressed(edition)))
+  prove restored.version == edition.version
   Kept.keep(restored)
   Log.line("compressed the stored catalog")
   restored
@@ -52,6 +71,17 @@ fn read_edition(file: [u8]) -> Edition {
 data Imported is Json { version: Text, products: Int }
 
 fn replace_catalog(staff: Staff<Text>, request: http.Request, body: http.Body) -> Imported {
+  // All of the file is saved in one transaction, and nobody is sent it before that has committed.
+  claim db.bulk_transaction.calls.size <= 1
+  claim before save(_, _, saved) {
+    any price_list.read(file) returned products {
+      file == body.bytes and saved.products == products
+    }
+  }
+
+  claim before Kept.keep(_) { db.bulk_transaction returned _ }
+  claim if succeeds { db.bulk_transaction returned _ }
+
   edition = request.compute(() => Frozen.of(read_edition(body.bytes)))
   ready = request.compute(() => Frozen.of(Compressed(edition)))
   compressed.in_turn(() => {
@@ -63,6 +93,10 @@ fn replace_catalog(staff: Staff<Text>, request: http.Request, body: http.Body) -
 }
 
 fn save(staff: Staff<Text>, edit tx: Tx, edition: Edition) {
+  claim before access.products_for_staff(_) {
+    access.catalog_for_staff called and Tx.must_change called
+  }
+
   // This has to come first. It locks the catalog's one row, so that imports take turns.
   tx.must_change("update {access.catalog_for_staff(staff)} set version = {edition.version}")
 

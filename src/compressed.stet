@@ -14,6 +14,10 @@ pub type Compressed { pub readonly version: Text, response: Precompressed }
 
 // This takes a while, so call it in `request.compute`.
 pub fn Compressed.new(edition: Edition) -> Compressed {
+  // A version is never sent with another's products.
+  claim result.version == edition.version
+  claim before http.json(_, body) { body == json.encode(edition) }
+
   // A response with a strong etag wouldn't be compressed.
   etag = http.Version { tag: edition.version, weak: true }.etag()
   response = http.json(200, json.encode(edition))
@@ -30,16 +34,19 @@ pub type Shelf { latest: Frozen<Compressed>? = none }
 
 pub fn Shelf.new() -> Shelf { Shelf {} }
 
-// Another server may have imported since, so a caller has to say which version is current.
-pub fn Shelf.find(self, version: Str) -> Frozen<Compressed>? {
-  if @latest is some(kept) and kept.version == version { kept } else { none }
-}
+pub fn Shelf.last_kept(self) -> Frozen<Compressed>? { @latest }
 
 pub fn Shelf.keep(edit self, take compressed: Frozen<Compressed>) { @latest = compressed }
 
 // Every estimator sees the same catalog, so all requests can share this.
-pub locked port Kept = Shelf { find, keep }
+pub locked port Kept = Shelf { last_kept, keep }
 pub locked port Turns = Semaphore
+
+// Another server may have imported since, so a caller has to say which version is current.
+pub fn find(version: Str) -> Frozen<Compressed>? {
+  kept = try Kept.last_kept()
+  if kept.version == version { kept } else { none }
+}
 
 // Whatever calls `Kept.keep` does so in its turn. So a crowd of requests doesn't compress the same
 // catalog many times over, and an old one never replaces a newer.

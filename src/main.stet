@@ -38,6 +38,10 @@ claim never uses tables.OfMember.whole except [
 claim never uses tables.OfParent.under except [access.own_lines]
 claim never uses tables.OfParent.whole
 
+// Only `save` writes the catalog, and only inside a transaction.
+claim never uses tables.Unowned.whole except [catalog.save]
+claim before catalog.save(_, _, _) inside db.bulk_transaction { true }
+
 fn add_routes(edit router: http.Router<Text>) {
   accounts.add_routes(edit router)
   catalog.add_routes(edit router)

@@ -2,7 +2,7 @@
 import csv
 import error
 import json { Json }
-import server/db
+import server/db { Db, Tx }
 import server/http { SignedIn }
 import server/sheets
 import server/verbs { Verbs }
@@ -29,7 +29,22 @@ data ShoppingList is Json {
 }
 
 fn shopping_list(caller: SignedIn<Text>, request: http.Request, id: Int) -> ShoppingList {
-  // One snapshot, so that an import can't change the prices partway through.
+  // Everything is read in one snapshot, so an import can't change the prices partway through.
+  claim db.snapshot.calls.size <= 1
+  claim never uses Db except [db.snapshot, Tx.one, Tx.all, Tx.find]
+
+  // The list is the plan for this job and all the products that the query found.
+  claim before plan.for_takeoff(lines, products) {
+    (any jobs.find_job(_, _, asked) returned job { asked == id and job.takeoff == lines })
+      and any Tx.all<Product>(_, _) returned found { found == products }
+  }
+
+  claim if succeeds {
+    any plan.for_takeoff(_, _) returned made {
+      made.materials == result.materials and made.total == result.total
+    }
+  }
+
   (job, catalog_version, products) = db.snapshot(tx => {
     job = jobs.find_job(caller, edit tx, id)
     keys = job.takeoff.map(line => material_key(line.material))
