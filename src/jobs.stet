@@ -59,6 +59,8 @@ fn replace_job(caller: SignedIn<Text>, edit tx: Tx, id: Int, body: JobBody) -> J
 }
 
 fn add_lines(caller: SignedIn<Text>, edit tx: Tx, id: Int, lines: [Line]) {
+  claim before access.own_lines(_, _) { takeoff.is_valid(lines) }
+
   takeoff.validate(lines)
   rows = List.filled_by(lines.size, position => StoredLine { position, line: lines[position] })
   _ = tx.insert_all(access.own_lines(caller, id), rows)
