@@ -21,3 +21,21 @@ test "a search is short however much is needed, even if prices are in proportion
   // the next multiple of 0.6 m, at 2.50 a meter
   expect total_price(packs, counts) == 24_999_999_900
 }
+
+// The sizes and prices that a catalog allows.
+type AnySize = Int where 1 <= it <= 1_000_000_000_000
+type AnyPrice = Int where 0 <= it <= 1_000_000_000
+
+// The claims say nothing of a call that overflows.
+test "no size or price overflows the search" (
+  first: (AnySize, AnyPrice),
+  others: List<(AnySize, AnyPrice)>,
+  needed: AnySize,
+) {
+  var packs = (others + [first]).map(((size, price)) => Pack { size, price })
+  packs.sort_with((a, b) => i128(a.price) * b.size < i128(b.price) * a.size)
+  counts = count_packs(packs, needed, most_tries: 2_000) catch GaveUp {} { return }
+  var held: i128 = 0
+  for at, count in counts { held += i128(count) * packs[at].size }
+  expect held >= needed
+}
