@@ -71,7 +71,7 @@ fn read_edition(file: [u8]) -> Edition {
 data Imported is Json { version: Text, products: Int }
 
 fn replace_catalog(staff: Staff<Text>, request: http.Request, body: http.Body) -> Imported {
-  // All of the file is saved in one transaction, and nobody is sent it before that has committed.
+  // All of the file goes to `save` in one transaction, and isn't kept until that has committed.
   claim db.bulk_transaction.calls.size <= 1
   claim before save(_, _, saved) {
     any price_list.read(file) returned products {

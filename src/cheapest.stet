@@ -49,15 +49,6 @@ fn Frontier.add(edit self, set: Pack) -> Bool {
 
   if @steps.iter().at_most(rest_price).descending().next() is some(below)
       and below.value >= rest_size {
-    prove every earlier in @added {
-      if earlier.price % @filler.price == below.key
-          and size_over_filler(earlier, @filler) == below.value {
-        buys(@filler, set.price - earlier.price, set.size - earlier.size)
-      }
-    } by {
-      rests_decide(earlier, set, @filler)
-    }
-
     return false
   }
 
@@ -77,9 +68,7 @@ data Extra { at: Size, pack: Pack, premium: i128 }
 fn useful_extras(packs: [Pack]) -> List<Extra> {
   require packs.size >= 1 and packs[0].price >= 1
   claim result.size <= packs.size and are_extras_of(result, packs, packs[0])
-  claim every j in 0..result.size {
-    every i in 0..j { result[i].premium <= result[j].premium }
-  }
+  claim is_in_order_of_premium(result)
 
   filler = packs[0]
   var all = List.filled_by(packs.size, at => Extra {
@@ -88,9 +77,7 @@ fn useful_extras(packs: [Pack]) -> List<Extra> {
     premium: premium_over(packs[at], filler),
   })
 
-  spec unsorted = all
   all.sort_by(extra => (extra.pack.price, -extra.pack.size))
-  prove every at in 0..packs.size { all.has(unsorted[at]) }
   prove every pack in packs {
     any extra in all { extra.pack == pack }
   }
@@ -102,12 +89,10 @@ fn useful_extras(packs: [Pack]) -> List<Extra> {
       any useful in extras { useful.pack == set }
     }
 
-    invariant every useful in extras { all[..at].has(useful) }
     invariant every done in all[..at] {
       has_stand_in(frontier.added, filler, done.pack.size, done.pack.price)
     }
 
-    proof buys_nothing(filler, 0, 0)
     if frontier.add(extra.pack) { extras.push(extra) }
   }
 
@@ -152,11 +137,7 @@ fn search(packs: [Pack], needed: Size, most_tries: Size) -> List<Size> {
         and any other in kept { other.size == set.size and other.price == set.price }
     }
 
-    invariant every entry in waiting.entries() {
-      entry.key > price
-        and entry.key == entry.value.price
-        and is_built_on(entry.value, kept, extras)
-    }
+    invariant is_queue(waiting.entries(), kept, extras, price)
 
     invariant 0 <= best < kept.size and best_price == topped_up(kept[best], filler, needed)
     invariant every at in 0..kept.size - 1 { best_price <= topped_up(kept[at], filler, needed) }
@@ -202,7 +183,13 @@ fn search(packs: [Pack], needed: Size, most_tries: Size) -> List<Size> {
     )
   }
 
-  counts_of(packs, extras, kept, best, max(needed - kept[best].size, 0).ceil_div(filler.size))
+  fillers = max(needed - kept[best].size, 0).ceil_div(filler.size)
+
+  // The best set with its filler is enough, and nothing is cheaper.
+  prove kept[best].size + fillers * filler.size >= needed
+  prove kept[best].price + fillers * filler.price == best_price
+  prove not can_buy(packs, needed, best_price - 1)
+  counts_of(packs, extras, kept, best, fillers)
 }
 
 // Adds each extra whose premium fits in `room` to the newest kept set, which costs `price`. Returns
@@ -215,23 +202,15 @@ fn list_larger_sets(
   room: i128,
 ) -> Size {
   proved require waiting.is_valid() and kept.size >= 1 and kept[kept.size - 1].price == price
-  proved require every j in 0..extras.size {
-    every i in 0..j { extras[i].premium <= extras[j].premium }
-  }
+  proved require is_in_order_of_premium(extras)
 
   proved require every extra in extras { extra.pack.price >= 1 }
-  proved require every entry in waiting.entries() {
-    entry.key > price and entry.key == entry.value.price and is_built_on(entry.value, kept, extras)
-  }
+  proved require is_queue(waiting.entries(), kept, extras, price)
 
   claim waiting.is_valid() and result <= extras.size
-  claim every entry in waiting.entries() {
-    entry.key > price and entry.key == entry.value.price and is_built_on(entry.value, kept, extras)
-  }
+  claim is_queue(waiting.entries(), kept, extras, price)
 
-  claim every entry in (old waiting).entries() {
-    is_waiting(waiting.entries(), entry.value.size, entry.key)
-  }
+  claim loses_none((old waiting).entries(), waiting.entries())
 
   claim every last in 0..extras.size {
     if last <= kept[kept.size - 1].last and extras[last].premium <= room {
@@ -246,25 +225,6 @@ fn list_larger_sets(
   parent = kept.size - 1
   set = kept[parent]
   for last in 0..set.last + 1 {
-    invariant waiting.is_valid() and last <= extras.size
-    invariant every entry in waiting.entries() {
-      entry.key > price
-        and entry.key == entry.value.price
-        and is_built_on(entry.value, kept, extras)
-    }
-
-    invariant every entry in (old waiting).entries() {
-      is_waiting(waiting.entries(), entry.value.size, entry.key)
-    }
-
-    invariant every done in 0..last {
-      is_waiting(
-        waiting.entries(),
-        set.size + extras[done].pack.size,
-        price + extras[done].pack.price,
-      )
-    }
-
     extra = extras[last]
     if extra.premium > room { return last }
     larger_price = price + extra.pack.price
@@ -283,9 +243,7 @@ fn list_larger_sets(
 fn offer(edit waiting: Waiting, price: Int, set: ExtraSet) {
   proved require waiting.is_valid()
   claim waiting.is_valid() and is_waiting(waiting.entries(), set.size, price)
-  claim every entry in (old waiting).entries() {
-    is_waiting(waiting.entries(), entry.value.size, entry.key)
-  }
+  claim loses_none((old waiting).entries(), waiting.entries())
 
   claim every entry in waiting.entries() {
     (old waiting).entries().has(entry) or (entry.key == price and identical(entry.value, set))
@@ -338,7 +296,6 @@ fn pop_useful(
 
     next = try waiting.pop_first()
     if next.key >= best_price { return none }
-    proof buys_nothing(frontier.filler, 0, 0)
     if frontier.add(Pack { size: next.value.size, price: next.key }) { return next }
   }
 }
@@ -359,12 +316,8 @@ fn counts_of(
   claim mix_price(packs, result) == kept[chosen].price + fillers * packs[0].price
 
   var counts = List.filled(packs.size, Size(0)), at = chosen
-  spec zeros = counts
   counts[0] = fillers
-  proof mixes.none_of_each(packs, zeros)
-  proof mixes.one_count_changes(packs, zeros, counts, 0)
   while at != 0 {
-    invariant counts.size == packs.size and at < kept.size
     invariant mix_size(packs, counts) + kept[at].size == kept[chosen].size + fillers * packs[0].size
     invariant mix_price(packs, counts) + kept[at].price
       == kept[chosen].price + fillers * packs[0].price
@@ -396,7 +349,6 @@ fn total_price(packs: [Pack], counts: [Size]) -> i128 {
   for at, count in counts {
     invariant total + mix_price(packs[at..], counts[at..]) == mix_price(packs, counts)
 
-    prove packs[at..][1..] == packs[at + 1..] and counts[at..][1..] == counts[at + 1..]
     total += i128(count) * packs[at].price
   }
 

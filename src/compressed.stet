@@ -14,7 +14,7 @@ pub type Compressed { pub readonly version: Text, response: Precompressed }
 
 // This takes a while, so call it in `request.compute`.
 pub fn Compressed.new(edition: Edition) -> Compressed {
-  // A version is never sent with another's products.
+  // The version and the body are both this edition's.
   claim result.version == edition.version
   claim before http.json(_, body) { body == json.encode(edition) }
 

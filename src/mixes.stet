@@ -41,6 +41,8 @@ pub spec fn is_cheapest(packs: [Pack], counts: [Size], needed: Int) -> Bool {
   mix_size(packs, counts) >= needed and not can_buy(packs, needed, mix_price(packs, counts) - 1)
 }
 
+// ## Lemmas
+
 pub proof fn none_of_each(packs: [Pack], counts: [Size]) {
   require every count in counts { count == 0 }
   claim mix_size(packs, counts) == 0 and mix_price(packs, counts) == 0
@@ -58,8 +60,6 @@ pub proof fn one_count_changes(packs: [Pack], before: [Size], after: [Size], at:
 
   if at > 0 {
     one_count_changes(packs[1..], before[1..], after[1..], at - 1)
-  } else {
-    prove after[1..] == before[1..]
   }
 }
 
@@ -70,11 +70,7 @@ pub proof fn mixes_add_up(packs: [Pack], first: [Size], rest: [Size]) {
   claim mix_price(packs, first + rest)
     == mix_price(packs, first) + mix_price(packs[first.size..], rest)
 
-  if first.size > 0 {
-    mixes_add_up(packs[1..], first[1..], rest)
-    prove (first + rest)[1..] == first[1..] + rest
-    prove packs[1..][first.size - 1..] == packs[first.size..]
-  }
+  if first.size > 0 { mixes_add_up(packs[1..], first[1..], rest) }
 }
 
 pub proof fn buys_first_alone(packs: [Pack], count: Int, needed: Int, budget: Int) {
@@ -126,6 +122,4 @@ pub proof fn buys_more_packs(packs: [Pack], at: Int, count: Int, needed: Int, bu
 pub proof fn less_costs_less(pack: Pack, less: Int, more: Int) {
   require 0 <= less <= more
   claim 0 <= price_alone(pack, less) <= price_alone(pack, more)
-
-  prove 0 <= less.ceil_div(pack.size) <= more.ceil_div(pack.size)
 }

@@ -1,8 +1,8 @@
 // Chooses the packs for one material.
 import json { Json }
 import ./cheapest
-import ./mixes { Pack, can_buy, mix_price, mix_size }
 import ./measure { Quantity, Unit }
+import ./mixes { Pack, can_buy, mix_price, mix_size }
 import ./product { Product, material_key }
 
 part proofs/packs
@@ -94,6 +94,33 @@ pub fn choose(catalog: [Product], material: Str, unit: Unit, needed: Quantity) -
 
   proof purchases_are_the_mix(as_purchases(offers, counts), offers, packs, counts)
   fit(offers, counts, needed)
+}
+
+// Even in a tie, the order of the catalog's rows doesn't change the mix.
+pub proof fn order_is_ignored(
+  catalog: [Product],
+  shuffled: [Product],
+  material: Str,
+  unit: Unit,
+  needed: Quantity,
+) {
+  require is_permutation(catalog, shuffled)
+  require every a in catalog {
+    every b in catalog { a.sku != b.sku or a == b }
+  }
+
+  claim if choose(catalog, material, unit, needed) returns one
+      and choose(shuffled, material, unit, needed) returns other {
+    one == other
+  }
+
+  spec offers = catalog.filter(product => supplies(product, material, unit))
+  spec others = shuffled.filter(product => supplies(product, material, unit))
+  prove is_permutation(offers, others)
+  if best_value_first(offers) returns first and best_value_first(others) returns second {
+    prove is_permutation(first, second)
+    permutation_sorted(first, second, (a, b) => a.is_better_value_than(b))
+  }
 }
 
 fn best_value_first(take products: List<Product>) -> List<Product> {

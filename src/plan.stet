@@ -62,7 +62,7 @@ spec fn are_right(materials: [Material], lines: [Line], products: [Product]) -> 
 // A total has to be under this many cents.
 const too_many_cents = 1_000_000_000_000_000
 
-// Whether it's true of a line, once the lines before it have cost `spent`.
+// Whether the reason is true of a line, once the lines before it have cost `spent`.
 spec fn Reason.holds(self, line: Line, products: [Product], spent: Int) -> Bool {
   line.quantity > 0 and match self {
     :no_product => not is_sold(products, line.material, line.unit)

@@ -1,4 +1,9 @@
 // Why the search finds the cheapest mix. None of this is compiled.
+//
+// Each set that's one extra larger than a kept one is either waiting or can be ignored
+// (`has_listed`). When nothing is left waiting, adding any pack to a set that can be ignored gives
+// another (`ignores_larger`). Every mix is built that way from the empty set, so none is cheaper
+// than the best kept set with filler (`finishes`).
 part of cheapest
 
 // ## Standing in
@@ -9,11 +14,6 @@ spec fn buys(filler: Pack, money: Int, size: Int) -> Bool {
   filler.price >= 1 and money >= 0 and money / filler.price * filler.size >= size
 }
 
-proof fn buys_nothing(filler: Pack, money: Int, size: Int) {
-  require filler.price >= 1, money >= 0, size <= 0
-  claim buys(filler, money, size)
-}
-
 // Whether one of `sets`, topped up with filler, gets at least `size` for at most `price`.
 spec fn has_stand_in(sets: [Pack], filler: Pack, size: Int, price: Int) -> Bool {
   buys(filler, price, size) or any set in sets { buys(filler, price - set.price, size - set.size) }
@@ -22,17 +22,6 @@ spec fn has_stand_in(sets: [Pack], filler: Pack, size: Int, price: Int) -> Bool 
 // What's left of a set's size, less all the filler that its price would buy.
 spec fn size_over_filler(set: Pack, filler: Pack) -> Int {
   set.size - set.price / max(filler.price, 1) * filler.size
-}
-
-// Why a Frontier need only compare what's left over.
-proof fn rests_decide(earlier: Pack, later: Pack, filler: Pack) {
-  require filler.price >= 1, earlier.price <= later.price
-  require earlier.price % filler.price <= later.price % filler.price
-  require size_over_filler(earlier, filler) >= size_over_filler(later, filler)
-  claim buys(filler, later.price - earlier.price, later.size - earlier.size)
-
-  prove (later.price - earlier.price) / filler.price
-    == later.price / filler.price - earlier.price / filler.price
 }
 
 // Each extra is one of the packs, and the extras can stand in for all the others.
@@ -47,6 +36,12 @@ spec fn are_extras_of(extras: [Extra], packs: [Pack], filler: Pack) -> Bool {
         buys(filler, pack.price - extra.pack.price, pack.size - extra.pack.size)
       }
     }
+}
+
+spec fn is_in_order_of_premium(extras: [Extra]) -> Bool {
+  every j in 0..extras.size {
+    every i in 0..j { extras[i].premium <= extras[j].premium }
+  }
 }
 
 spec fn premium(pack: Pack, filler: Pack) -> Int {
@@ -68,21 +63,6 @@ spec fn is_beyond(filler: Pack, budget: Int, size: Int) -> Bool {
   budget < 0 or budget * filler.size < size * filler.price
 }
 
-// Spending at the filler's price per unit or more doesn't bring anything within reach.
-proof fn stays_beyond(filler: Pack, budget: Int, size: Int, spent: Int, got: Int) {
-  require is_beyond(filler, budget, size), spent >= 0, spent * filler.size >= got * filler.price
-  claim is_beyond(filler, budget - spent, size - got)
-}
-
-proof fn buys_at_rate(filler: Pack, money: Int, size: Int) {
-  require buys(filler, money, size)
-  claim money >= 0 and money * filler.size >= size * filler.price
-
-  spec count = money / filler.price
-  prove count * filler.price * filler.size <= money * filler.size
-  prove size * filler.price <= count * filler.size * filler.price
-}
-
 // What the search knows at some moment. `budget` is a cent less than the best price so far.
 spec data Known { filler: Pack, kept: List<ExtraSet>, needed: Int, budget: Int }
 
@@ -99,10 +79,7 @@ proof fn ignores_worse(known: Known, size: Int, price: Int, other_size: Int, oth
   claim known.can_ignore(other_size, other_price)
 
   spec (filler, spent, got) = (known.filler, other_price - price, other_size - size)
-  if is_beyond(filler, known.budget - price, known.needed - size) {
-    buys_at_rate(filler, spent, got)
-    stays_beyond(filler, known.budget - price, known.needed - size, spent, got)
-  } else {
+  if not is_beyond(filler, known.budget - price, known.needed - size) {
     prove every set in known.kept {
       if buys(filler, price - set.price, size - set.size) {
         buys(filler, other_price - set.price, other_size - set.size)
@@ -190,8 +167,6 @@ proof fn ignores_any_order(known: Known, extras: [Extra], at: Int, added: Int) {
         size + last.size,
         price + last.price,
       )
-    } else {
-      stays_beyond(filler, known.budget - price, known.needed - size, last.price, last.size)
     }
   }
 }
@@ -215,17 +190,7 @@ proof fn ignores_larger(
   ) is some(added) {
     spec extra = extras[added].pack
     if known.kept.find_where(set => buys(filler, price - set.price, size - set.size)) is some(at) {
-      spec set = known.kept[at]
       ignores_any_order(known, extras, at, added)
-      ignores_worse(
-        known,
-        set.size + extra.size,
-        set.price + extra.price,
-        size + extra.size,
-        price + extra.price,
-      )
-    } else {
-      stays_beyond(filler, known.budget - price, known.needed - size, extra.price, extra.size)
     }
 
     ignores_worse(
@@ -235,16 +200,7 @@ proof fn ignores_larger(
       size + pack.size,
       price + pack.price,
     )
-  } else {
-    ignores_worse(known, size, price, size + pack.size, price + pack.price)
   }
-}
-
-proof fn topping_up_is_cheapest(set: ExtraSet, filler: Pack, needed: Int, money: Int, size: Int) {
-  require buys(filler, money, size), set.size + size >= needed
-  claim topped_up(set, filler, needed) <= set.price + money
-
-  prove max(needed - set.size, 0).ceil_div(filler.size) <= money / filler.price
 }
 
 // So whatever is added to such a set, it's over the budget by the time that it holds enough.
@@ -262,19 +218,11 @@ proof fn saves_nothing(
   decreases (packs.size - from, max(known.needed - size, 0))
   claim not can_buy(packs[from..], known.needed - size, known.budget - price)
 
-  if size >= known.needed {
-    if known.kept.first_where(set => buys(known.filler, price - set.price, size - set.size))
-        is some(set) {
-      topping_up_is_cheapest(set, known.filler, known.needed, price - set.price, size - set.size)
-    }
-
-    prove known.budget < price
-  } else if from < packs.size {
+  if size < known.needed and from < packs.size {
     spec pack = packs[from]
     saves_nothing(known, extras, packs, from + 1, size, price)
     ignores_larger(known, extras, packs, size, price, pack)
     saves_nothing(known, extras, packs, from, size + pack.size, price + pack.price)
-    prove packs[from..][1..] == packs[from + 1..]
   }
 }
 
@@ -282,6 +230,23 @@ proof fn saves_nothing(
 
 spec fn is_waiting(waiting: [Entry<Int, ExtraSet>], size: Int, price: Int) -> Bool {
   any entry in waiting { entry.key == price and entry.value.size >= size }
+}
+
+// Each waiting set is built on a kept one, is filed under its own price, and costs over `price`.
+spec fn is_queue(
+  waiting: [Entry<Int, ExtraSet>],
+  kept: [ExtraSet],
+  extras: [Extra],
+  price: Int,
+) -> Bool {
+  every entry in waiting {
+    entry.key > price and entry.key == entry.value.price and is_built_on(entry.value, kept, extras)
+  }
+}
+
+// Each set that was waiting still is, or a larger one at its price is.
+spec fn loses_none(was: [Entry<Int, ExtraSet>], now: [Entry<Int, ExtraSet>]) -> Bool {
+  every entry in was { is_waiting(now, entry.value.size, entry.key) }
 }
 
 // Whether each set that's built on one of the first `count` kept ones is waiting or can be ignored.
@@ -318,21 +283,6 @@ spec fn Known.follows(self, before: Known) -> Bool {
     and every at in 0..before.kept.size { @kept[at] == before.kept[at] }
 }
 
-proof fn stays_ignored(before: Known, after: Known, size: Int, price: Int) {
-  require after.follows(before), before.can_ignore(size, price)
-  claim after.can_ignore(size, price)
-
-  if is_beyond(before.filler, before.budget - price, before.needed - size) {
-    stays_beyond(
-      before.filler,
-      before.budget - price,
-      before.needed - size,
-      before.budget - after.budget,
-      0,
-    )
-  }
-}
-
 proof fn stays_handled(
   before: Known,
   was: [Entry<Int, ExtraSet>],
@@ -347,15 +297,6 @@ proof fn stays_handled(
   }
 
   claim after.can_ignore(size, price) or is_waiting(now, size, price)
-
-  if was.first_where(entry => entry.key == price and entry.value.size >= size) is some(entry) {
-    if after.can_ignore(entry.value.size, price) {
-      buys_nothing(after.filler, 0, size - entry.value.size)
-      ignores_worse(after, entry.value.size, price, size, price)
-    }
-  } else {
-    stays_ignored(before, after, size, price)
-  }
 }
 
 // Nothing is lost as long as a set only leaves the queue for a larger one, or when it can be
@@ -401,30 +342,7 @@ proof fn stays_listed(
   }
 }
 
-// Why an extra whose premium is over the room can be skipped.
-proof fn no_room(known: Known, set: ExtraSet, pack: Pack) {
-  require premium(pack, known.filler)
-    > (known.budget - set.price) * known.filler.size
-      - max(known.needed - set.size, 0) * known.filler.price
-  require premium(pack, known.filler) >= 0, set.size < known.needed or known.budget < set.price
-  claim is_beyond(
-    known.filler,
-    known.budget - (set.price + pack.price),
-    known.needed - (set.size + pack.size),
-  )
-}
-
-// If a frontier has only kept sets, whatever it stands in for can be ignored.
-proof fn ignores_stood_in(known: Known, added: [Pack], size: Int, price: Int) {
-  require known.kept.size >= 1, known.kept[0].size == 0, known.kept[0].price == 0
-  require every set in added {
-    any kept in known.kept { kept.size == set.size and kept.price == set.price }
-  }
-
-  require price > known.budget or has_stand_in(added, known.filler, size, price)
-  claim known.can_ignore(size, price)
-}
-
+// An extra whose premium is over the room can't lead to a saving.
 proof fn newest_is_listed(
   known: Known,
   waiting: [Entry<Int, ExtraSet>],
@@ -450,15 +368,6 @@ proof fn newest_is_listed(
   }
 
   claim known.has_listed(waiting, extras, known.kept.size)
-
-  prove set.size < known.needed or known.budget < set.price
-  prove every last in 0..extras.size {
-    if extras[last].premium > room {
-      known.can_ignore(set.size + extras[last].pack.size, set.price + extras[last].pack.price)
-    }
-  } by {
-    no_room(known, set, extras[last].pack)
-  }
 }
 
 proof fn stays_listed_after_pop(
@@ -483,12 +392,6 @@ proof fn stays_listed_after_pop(
 
   claim after.has_listed(now, extras, before.kept.size)
 
-  prove every entry in was {
-    if not now.has(entry) { after.can_ignore(entry.value.size, entry.key) }
-  } by {
-    ignores_stood_in(after, added, entry.value.size, entry.key)
-  }
-
   stays_listed(before, was, after, now, extras, before.kept.size)
 }
 
@@ -500,7 +403,7 @@ proof fn finishes(known: Known, extras: [Extra], packs: [Pack]) {
   require every set in known.kept { topped_up(set, known.filler, known.needed) > known.budget }
   claim not can_buy(packs, known.needed, known.budget)
 
-  buys_nothing(known.filler, 0, 0)
   prove known.kept[0].size == 0 and known.kept[0].price == 0
+
   saves_nothing(known, extras, packs, 0, 0, 0)
 }

@@ -59,29 +59,3 @@ proof fn costs_at_least(
     mixes.buys_more(packs, covered(rival), price_of(rival), needed, price - 1)
   }
 }
-
-pub proof fn order_is_ignored(
-  a: [Product],
-  b: [Product],
-  material: Str,
-  unit: Unit,
-  needed: Quantity,
-) {
-  require is_permutation(a, b)
-  require every x in a {
-    every y in a { x.sku != y.sku or x == y }
-  }
-
-  claim if choose(a, material, unit, needed) returns one
-      and choose(b, material, unit, needed) returns other {
-    one == other
-  }
-
-  spec fa = a.filter(product => supplies(product, material, unit))
-  spec fb = b.filter(product => supplies(product, material, unit))
-  prove is_permutation(fa, fb)
-  if best_value_first(fa) returns x and best_value_first(fb) returns y {
-    prove is_permutation(x, y)
-    permutation_sorted(x, y, (p, q) => p.is_better_value_than(q))
-  }
-}

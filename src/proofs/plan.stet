@@ -5,10 +5,7 @@ proof fn covers_whole_steps(purchases: [Purchase], unit: Unit) {
   require every purchase in purchases { purchase.product.unit == unit }
   claim covered(purchases) % unit.step.units == 0
 
-  if purchases.last() is some(last) {
-    covers_whole_steps(purchases[..purchases.size - 1], unit)
-    prove last.packs * last.product.pack_size.units % unit.step.units == 0 by { cases unit }
-  }
+  if purchases.last() is some(last) { covers_whole_steps(purchases[..purchases.size - 1], unit) }
 }
 
 // Packs hold whole steps, so any that hold the exact fraction also hold the quantity needed.
@@ -18,5 +15,4 @@ proof fn covers_needed(rival: [Purchase], line: Line, products: [Product], neede
   claim covered(rival) >= needed.units
 
   covers_whole_steps(rival, line.unit)
-  prove covered(rival) > needed.units - line.unit.step.units
 }

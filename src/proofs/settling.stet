@@ -22,10 +22,7 @@ proof fn pallets_pay(pallet: Pack, next: Pack, pallets: Int, left: Int, budget: 
   require budget * next.size >= (pallets * pallet.size + left) * next.price
   claim budget >= pallets * pallet.price + left.ceil_div(next.size) * next.price
 
-  spec count = left.ceil_div(next.size)
   prove pallets * premium(next, pallet) >= next.price * next.size
-  prove count * next.size * next.price <= (left + next.size) * next.price
-  prove budget * next.size >= (pallets * pallet.price + count * next.price) * next.size
 }
 
 spec fn can_settle(packs: [Pack], needed: Int) -> Bool {
@@ -48,14 +45,7 @@ proof fn settles(packs: [Pack], needed: Int, budget: Int) {
   spec (count, left) = (needed / first.size, needed % first.size)
   if needed > 0 and first.price > 0 {
     if not can_buy(packs[1..], needed, budget) {
-      if needed > first.size {
-        settles(packs, needed - first.size, budget - first.price)
-        prove (needed - first.size) / first.size == count - 1
-        prove (needed - first.size) % first.size == left
-        prove (needed - first.size).ceil_div(first.size) == needed.ceil_div(first.size) - 1
-      } else {
-        prove needed.ceil_div(first.size) == 1
-      }
+      if needed > first.size { settles(packs, needed - first.size, budget - first.price) }
     } else if needed >= first.size {
       spec next = packs[1]
       pays_the_rate(packs[1..], next, needed, budget)
@@ -66,8 +56,6 @@ proof fn settles(packs: [Pack], needed: Int, budget: Int) {
         left,
         budget - count * first.price,
       )
-    } else {
-      prove count == 0 and left == needed
     }
   }
 }
