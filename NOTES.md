@@ -3,6 +3,8 @@
 ## Open questions
 - **What is the quantity needed rounded up to?** The spec doesn't say. Pieces are rounded up to a whole one. Areas and lengths are rounded up to 0.0001, the precision of a pack's size, so rounding never buys a pack that the exact fraction wouldn't. Rounding to whole meters would.
 - **What if the catalog can't supply one of a job's materials?** The whole shopping list is refused, and the reply names the line. A list that left the material out would be a short order.
+- **Is it private how many jobs there are?** Jobs are numbered from one counter, so the gaps in my ids count the jobs that others have added, though not whose they are or what's in them. Hiding that would take random ids, which would change the API.
+- **May staff act as an estimator?** Staff's own token reaches nobody else's jobs. But staff hand out tokens, so they could make a new one for an estimator and use it. That ends the estimator's own token.
 
 ## Rules that must always hold
 1. The quantity needed is my takeoff times one plus my waste factor, worked out exactly and rounded up.
@@ -14,16 +16,17 @@
 7. No other estimator can see or change my jobs.
 
 ## Other rules
-- Materials' names match whatever their case, and whatever spaces are around them. That goes for takeoffs and searches alike.
+- Materials' names match whatever their case, whatever spaces are around them, and whether an accent is typed with its letter or after it. Accents count, so Étai isn't Etai. The Turkish İ and ı don't match i and I. That goes for takeoffs and searches alike.
 - A takeoff can't have two lines with the same material and unit, since rounding them up apart could buy a spare pack. The same material in another unit is a separate line.
 - A waste factor is a fraction in quotes, or "0". It may be over 1. A decimal or a percentage is refused.
 - A takeoff may have part of a piece, but a pack may not.
 - A line whose quantity is 0 buys nothing, and needs no product.
 - Lengths and areas are simply added up. Offcuts are the waste factor's job, and there's no cutting plan.
 - A shopping list isn't stored. It uses the catalog of the moment, and its JSON gives that catalog's version.
-- If several mixes tie for the lowest price, any may be chosen, but the same job and catalog always get the same one.
+- If several mixes tie for the lowest price, any may be chosen, but the same job and catalog always get the same one, whatever the order of the catalog's rows.
 - The planner never settles for a dearer mix. After 5 million tries for one line it refuses with `too_many_mixes`, which takes many sizes at almost exactly one price per unit. A list that takes over a minute in all gets 504.
 - Prices are in one currency, which isn't named. A price may be 0.
+- Each page of a search comes from one catalog. If there's an import between two pages, the second comes from the new one.
 - One bad row or a repeated SKU refuses a whole import, and so does a file with no products. Extra columns are ignored.
 - The compressed catalog is kept in memory. A server that has restarted, or didn't make the import, compresses it once, when it's first asked. A catalog of under 1 KB is sent as it is.
 - Staff have their own jobs, and can't see anyone else's. If a job is saved twice at once, one whole version wins.

@@ -68,16 +68,38 @@ All but `GET /healthz` need a bearer token.
 NOTES.md has the limits and the finer rules.
 
 ## What's proved and what's tested
-**Proved,** of every plan that's made from a takeoff and a list of products:
+**Proved,** of every plan that's made from a takeoff and a list of products (src/plan.stet):
 - Every line is planned, in order.
 - The quantity needed is the takeoff times one plus the waste factor, exactly, rounded up to the unit's next step.
 - The packs cover that quantity, and wouldn't if any one were taken away.
-- Every pack is of the line's material and unit.
+- Each product bought is one of those given, at its own size and price, and is of the line's material and unit.
+- No other mix of those products holds the takeoff and its waste for less money.
 - A line's cost is that of its packs, and the total is the sum of the lines.
 
+**Proved,** of every refusal. All the lines before the one that it names could be bought. That line has a quantity, and:
+- For `no_product`, no product is of its material and unit.
+- For `too_costly`, one is, but every mix would take the total over its limit.
+- For `too_many_mixes`, it has several products, and covering it with just the dearest would cost over 50,000.00 divided by their number. So with 10 products, a line is never refused this way if each alone would cover it for 5,000.00 or less. Above that the search seldom gives up, but that's only tested.
+
+**Also proved:**
+- A material's mix doesn't depend on the order of the products, even in a tie, as long as their SKUs differ.
+- A takeoff's lines are checked as a job is saved. The check fails exactly when a line repeats a material and unit, or needs too large a quantity.
+- Every route reaches jobs and their lines only as the caller who signed in to that request, even if they're staff.
+- Only an import writes the catalog. It does so in one transaction, and a server doesn't keep the new catalog until that has committed.
+- `GET /catalog` only sends a version that it has just read from the database. When it loads the products, it reads them and the version in one snapshot.
+- A shopping list reads its job, its products and the catalog's version in one snapshot, and its materials and total are the plan made from those.
+
+**Where the proofs stop:**
+- The claims on a plan don't cover a call that overflows or runs out of time or memory. That request gets an error, and not a wrong list.
+- Two materials are the same if Stet's `unicode.name_key` says so. Which spellings it joins is only tested.
+- A proof sees which statements are sent, but not what they do. So it trusts that the server library adds the owner's condition and that Postgres keeps a transaction whole. That each statement reads or writes the right rows is only tested, and so is signing in.
+
+**Checked at run time:** the limits on sizes, prices and names, and that no pack has part of a piece.
+
 **Only tested:**
-- That the mix is the cheapest. It's compared with a plain search on over 10,000 small catalogs.
-- That a plan is made, and not refused, when it should be.
-- The size of each unit's step, how materials' names are matched, reading fractions and CSV, loading a job and its products, and writing the JSON and the CSV.
-- Catalog searches, compressing once, imports that race or fail partway, and keeping estimators apart.
+- The size of each unit's step, reading fractions and CSV, loading a job and its products, and writing the JSON and the CSV. Costs are compared with a plain search at real sizes, both in the planner and from an import through to a shopping list.
+- Names beyond ASCII, in takeoffs and searches.
+- That the largest sizes and prices don't overflow the search.
+- Catalog searches, compressing once, imports that race or fail partway, and reads during an import.
+- That no reply to another estimator or to staff depends on what's in my jobs, and that they can't change them.
 - The largest catalog with the largest job, on two real servers (test/largest.py). On four cores, importing 200,000 products takes about 5 s, and planning 1,000 lines from them about 2 s.
