@@ -29,6 +29,23 @@ test "each line of a job at real sizes costs what a plain search says" {
   expect plan.materials.map(material => material.cost.units) == example.cents
 }
 
+test "sheets that are sold by the square meter, and by the pallet at 5% off, are planned" {
+  var sheets = List<Product>()
+  for width in [60, 90, 120, 122] {
+    for length in [180, 240, 244, 270, 305] {
+      size = width * length
+      cents = (size * 45 + 50) / 100
+      sheets.push(offer("S{sheets.size}", "Board", :m2, Amount.units(size), Money.units(cents)))
+      sheets.push(
+        offer("P{sheets.size}", "Board", :m2, Amount.units(size * 100), Money.units(cents * 95))
+      )
+    }
+  }
+
+  // The total is from a plain search, which is too slow to run here.
+  expect for_takeoff([line("Board", :m2, 1_407.33)], sheets).total == 60_166.35
+}
+
 test "a tie in price gets the same mix whatever the order of the catalog" {
   // Every pack costs 2.50 a meter, and two sizes are each sold under two SKUs.
   var rest: List<Product> = [

@@ -179,6 +179,21 @@ def check_reads_during_imports():
     assert read(FIRST) == read(SECOND) == imports.result()[-1]
 
 
+def check_pallets():
+    """Each of a job's materials is sold in 20 sheets at 45.00 a square meter, and in their pallets."""
+    sizes = [width * length for width in (60, 90, 120, 122) for length in (180, 240, 244, 270, 305)]
+    sheets = [(size, (size * 45 + 50) // 100) for size in sizes]
+    packs = sheets + [(size * 100, cents * 95) for size, cents in sheets]
+    read_json(import_catalog(FIRST, [
+        f"S{number}-{at},s,Board {number},m2,{size / 10_000},{cents / 100}"
+        for number in range(100) for at, (size, cents) in enumerate(packs)
+    ]))
+    takeoff = [{"material": f"Board {n}", "unit": "m2", "quantity": 500, "waste": "7/50"} for n in range(100)]
+    job = read_json(add_job(takeoff), 201)["id"]
+    plan = read_json(call("GET", f"{FIRST}/jobs/{job}/shopping-list"))
+    assert plan["total"] == 100 * Fraction("24367.50")  # from a plain search, which is too slow to run here
+
+
 def check_hard_material():
     """Large, unrelated sizes at exactly one price per meter leave the search nothing to rule out."""
     sizes = rng.sample(range(500_000_000, 1_000_000_000, 2), 40)
@@ -199,6 +214,7 @@ try:
     check_job(check_catalog())
     check_racing_imports()
     check_reads_during_imports()
+    check_pallets()
     check_hard_material()
 finally:
     for server in servers:
