@@ -61,12 +61,7 @@ fn offers_of(edit rng: random.Rng, names: [Text], unit: Unit) -> List<Product> {
   cents_for_100 = if unit == :piece { rng.between(200, 500) } else { rng.between(10_000, 30_000) }
   var offers = List<Product>()
   for _ in 0..rng.between(2, 7) {
-    size = match unit {
-      :m2 => rng.between(30, 122) * rng.between(120, 305)  // a sheet's sides, in centimeters
-      :m => rng.between(900, 6_000) * 10
-      :piece => rng.between(25, 1_000) * 10_000
-    }
-
+    size = real_size(edit rng, unit)
     is_bundle = rng.below(5) == 0
     (count, percent) = if is_bundle { (rng.between(5, 40), rng.between(90, 100)) } else { (1, 100) }
     offers.push(Product {
@@ -80,4 +75,39 @@ fn offers_of(edit rng: random.Rng, names: [Text], unit: Unit) -> List<Product> {
   }
 
   offers
+}
+
+// Up to 50 sizes of "Stock" at one price per unit, rounded to the cent. Each may also come by the
+// bundle and by the pallet, whose discounts are the same for every size.
+pub fn offers_at_one_rate(edit rng: random.Rng, unit: Unit) -> List<Product> {
+  cents_for_100 = if unit == :piece { rng.between(200, 5_000) } else { rng.between(1, 15) * 99_900 }
+  (bundle, pallet) = (rng.between(5, 10), rng.between(20, 100))
+  (bundle_off, pallet_off) = (rng.between(1, 4), rng.between(4, 10))
+  var tiers: List<(Int, Int)> = [(1, 0), (pallet, pallet_off)], offers = List<Product>()
+  if rng.chance(0.5) { tiers.push((bundle, bundle_off)) }
+  for _ in 0..rng.between(3, 50) {
+    size = real_size(edit rng, unit)
+    cents = (size * cents_for_100 + 500_000) / 1_000_000
+    for (count, percent_off) in tiers {
+      offers.push(Product {
+        sku: "P{offers.size}",
+        name: "Pack",
+        material: "Stock",
+        unit,
+        pack_size: Amount.units(size * count),
+        price: Money.units((cents * count * (100 - percent_off) + 50) / 100),
+      })
+    }
+  }
+
+  offers
+}
+
+// In ten-thousandths of the unit.
+fn real_size(edit rng: random.Rng, unit: Unit) -> Int {
+  match unit {
+    :m2 => rng.between(30, 122) * rng.between(120, 305)  // a sheet's sides, in centimeters
+    :m => rng.between(900, 6_000) * 10
+    :piece => rng.between(25, 1_000) * 10_000
+  }
 }

@@ -1,3 +1,4 @@
+import random
 import ./measure { PackSize, Price }
 import ./model
 import ./waste { Waste }
@@ -44,6 +45,17 @@ test "sheets that are sold by the square meter, and by the pallet at 5% off, are
 
   // The total is from a plain search, which is too slow to run here.
   expect for_takeoff([line("Board", :m2, 1_407.33)], sheets).total == 60_166.35
+}
+
+// The claims say that a plan is the cheapest, but above a small cost they'd allow a refusal.
+test "a supplier who charges by the unit, with discounts for bulk, always gets a plan" {
+  set_time_limit(120s)
+  var rng = random.new(u64(each(0..150)))
+  unit = Unit.all[rng.below(3)]
+  offers = model.offers_at_one_rate(edit rng, unit)
+  quantity = Amount.units(rng.between(100_000, 1_000_000) * Int(10).pow(rng.below(4)))
+  plan = for_takeoff([line("Stock", unit, quantity)], offers)
+  expect plan.materials[0].covered >= quantity
 }
 
 test "a tie in price gets the same mix whatever the order of the catalog" {
