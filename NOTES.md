@@ -24,7 +24,7 @@
 - Lengths and areas are simply added up. Offcuts are the waste factor's job, and there's no cutting plan.
 - A shopping list isn't stored. It uses the catalog of the moment, and its JSON gives that catalog's version.
 - If several mixes tie for the lowest price, any may be chosen, but the same job and catalog always get the same one, whatever the order of the catalog's rows.
-- The planner never settles for a dearer mix. After 5 million tries for one line it refuses with `too_many_mixes`, which takes many sizes at almost exactly one price per unit. A list that takes over a minute in all gets 504.
+- The planner never settles for a dearer mix. It searches under a ceiling on a line's cost, which it raises until a mix fits. After 5 million tries under one ceiling it refuses with `too_many_mixes`, which takes many sizes at almost exactly one price per unit. A list that takes over a minute in all gets 504.
 - Prices are in one currency, which isn't named. A price may be 0.
 - Each page of a search comes from one catalog. If there's an import between two pages, the second comes from the new one.
 - One bad row or a repeated SKU refuses a whole import, and so does a file with no products. Extra columns are ignored.

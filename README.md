@@ -99,6 +99,7 @@ NOTES.md has the limits and the finer rules.
 **Only tested:**
 - The size of each unit's step, reading fractions and CSV, loading a job and its products, and writing the JSON and the CSV. Costs are compared with a plain search at real sizes, both in the planner and from an import through to a shopping list.
 - Names beyond ASCII, in takeoffs and searches.
+- That the search finishes for suppliers who charge by the unit, with up to 50 sizes and discounts for bundles and pallets.
 - That the largest sizes and prices don't overflow the search.
 - Catalog searches, compressing once, imports that race or fail partway, and reads during an import.
 - That no reply to another estimator or to staff depends on what's in my jobs, and that they can't change them.

@@ -5,12 +5,17 @@
 // earlier set and one more pack. Two things keep the list short, however much is needed:
 // - A set is dropped if an earlier one, with filler, gets as much for the money (see Frontier).
 // - A set is dropped if its premium over the filler's price already rules out a saving.
+//
+// The second needs a good price to beat, and pallets are only reached after every cheaper set of
+// single packs. So the search starts with a ceiling that's just over the least that the quantity
+// could cost, and raises it until some mix is under it.
 import sorted { Entry, SortedMap }
 import ./mixes { Pack, can_buy, is_cheapest, mix_price, mix_size, price_alone }
 
 part proofs/cheapest, proofs/settling
 
-// The problem is a knapsack, so some catalogs defeat any search. This bounds its time and memory.
+// The problem is a knapsack, so some catalogs defeat any search. This bounds its time and memory
+// under each ceiling.
 pub const max_tries = 5_000_000
 
 pub data GaveUp {}
@@ -115,16 +120,50 @@ fn search(packs: [Pack], needed: Size, most_tries: Size) -> List<Size> {
     result.size == packs.size and is_cheapest(packs, result, needed)
   }
 
+  claim if fails and needed >= 1 { packs.size * price_alone(packs[0], needed) > most_tries }
+
+  extras = useful_extras(packs)
+  least = i128(needed) * packs[0].price / packs[0].size
+
+  // Filler alone is under the ceiling once the margin is a few cents over its price.
+  var margin = 4
+  loop {
+    if search_under(least + margin, packs, extras, needed, most_tries) is some(counts) {
+      return counts
+    }
+
+    margin *= 4
+  }
+}
+
+// Like `search`, but returns none unless the cheapest mix costs less than `ceiling`.
+fn search_under(
+  ceiling: i128,
+  packs: [Pack],
+  extras: [Extra],
+  needed: Size,
+  most_tries: Size,
+) -> List<Size>? {
+  require packs.size >= 1 and packs[0].price >= 1
+  proved require every pack in packs { premium(pack, packs[0]) >= 0 }
+  proved require extras.size <= packs.size and are_extras_of(extras, packs, packs[0])
+  proved require is_in_order_of_premium(extras)
+  claim if succeeds and result is some(counts) {
+    counts.size == packs.size and is_cheapest(packs, counts, needed)
+  }
+
+  claim if succeeds and result is none { not can_buy(packs, needed, ceiling - 1) }
+
   // It looks at each price once, and only at those below the filler's alone.
   claim if fails and needed >= 1 { packs.size * price_alone(packs[0], needed) > most_tries }
 
   filler = packs[0]
-  extras = useful_extras(packs)
   var frontier = Frontier { filler }, waiting: Waiting = SortedMap()
   var kept: List<ExtraSet> = [
     ExtraSet { size: 0, price: proof_only(0), parent: 0, last: extras.size - 1 },
   ]
-  var price = 0, best = 0, best_price = i128(needed.ceil_div(filler.size)) * filler.price, tries = 0
+  var price = 0, best = 0, tries = 0
+  var best_price = min(ceiling, i128(needed.ceil_div(filler.size)) * filler.price)
   prove every extra in extras { premium(extra.pack, filler) >= 0 and extra.pack.price >= 1 }
 
   loop {
@@ -139,7 +178,8 @@ fn search(packs: [Pack], needed: Size, most_tries: Size) -> List<Size> {
 
     invariant is_queue(waiting.entries(), kept, extras, price)
 
-    invariant 0 <= best < kept.size and best_price == topped_up(kept[best], filler, needed)
+    invariant 0 <= best < kept.size
+    invariant best_price == min(ceiling, topped_up(kept[best], filler, needed))
     invariant every at in 0..kept.size - 1 { best_price <= topped_up(kept[at], filler, needed) }
     invariant Known { filler, kept, needed, budget: best_price - 1 }.has_listed(
       waiting.entries(),
@@ -183,12 +223,13 @@ fn search(packs: [Pack], needed: Size, most_tries: Size) -> List<Size> {
     )
   }
 
+  prove not can_buy(packs, needed, best_price - 1)
+  if best_price == ceiling { return none }
   fillers = max(needed - kept[best].size, 0).ceil_div(filler.size)
 
-  // The best set with its filler is enough, and nothing is cheaper.
+  // The best set with its filler is enough, and costs what nothing can beat.
   prove kept[best].size + fillers * filler.size >= needed
   prove kept[best].price + fillers * filler.price == best_price
-  prove not can_buy(packs, needed, best_price - 1)
   counts_of(packs, extras, kept, best, fillers)
 }
 
