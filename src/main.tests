@@ -2,7 +2,7 @@ import server/access_test { Customer }
 import server/scenarios { anonymous }
 import server/two_worlds
 import ./scenes {
-  add_estimator, admin, import_sample_catalog, job_body, line, test_keys, with_server,
+  add_account, add_estimator, admin, import_sample_catalog, job_body, line, test_keys, with_server,
 }
 
 with scenarios
@@ -17,6 +17,14 @@ test "only staff hand out tokens, and a new token ends the last one" {
     expect ann.post("/accounts/2/token", "").status() == 403
     expect admin().post("/accounts/2/token", "").status() == 201
     expect ann.get("/products").status() == 401
+  })
+}
+
+test "staff can't make themselves a token for the admin's account" {
+  with_server(() => {
+    (_, sam) = add_account("sam", "staff")
+    reply = sam.post("/accounts/1/token", "")
+    expect reply.status() == 409 and reply.text_at("code") == "admin_account"
   })
 }
 

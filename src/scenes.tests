@@ -22,11 +22,14 @@ fn with_token(name: Str, token: Str) -> TestClient {
 
 pub fn admin() -> TestClient { with_token("admin", admin_token) }
 
-pub fn add_estimator(name: Str) -> TestClient {
-  body = json.object().text("name", name).text("role", "estimator").finish()
+// Returns the new account's id, and a client that has its token.
+pub fn add_account(name: Str, role: Str) -> (Int, TestClient) {
+  body = json.object().text("name", name).text("role", role).finish()
   id = admin().post("/accounts", body).int_at("id")
-  with_token(name, admin().post("/accounts/{id}/token", "").text_at("token"))
+  (id, with_token(name, admin().post("/accounts/{id}/token", "").text_at("token")))
 }
+
+pub fn add_estimator(name: Str) -> TestClient { add_account(name, "estimator").1 }
 
 pub fn import_catalog(rows: [Str]) -> Reply {
   admin().put("/catalog", "sku,name,material,unit,pack_size,price\n{rows.join("\n")}", :text)
