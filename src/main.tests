@@ -3,6 +3,7 @@ import server/scenarios { anonymous }
 import server/two_worlds
 import ./scenes {
   add_account, add_estimator, admin, import_sample_catalog, job_body, line, test_keys, with_server,
+  with_token,
 }
 
 with scenarios
@@ -25,6 +26,20 @@ test "staff can't make themselves a token for the admin's account" {
     (_, sam) = add_account("sam", "staff")
     reply = sam.post("/accounts/1/token", "")
     expect reply.status() == 409 and reply.text_at("code") == "admin_account"
+  })
+}
+
+test "whoever asks for whose token, an account always has just one that works" {
+  with_server(() => {
+    accounts = [(1, admin()), add_account("sam", "staff"), add_account("ann", "estimator")]
+    (_, asker) = accounts[each(0..3)]
+    (id, holder) = accounts[each(0..3)]
+    reply = asker.post("/accounts/{id}/token", "")
+    is_replaced = reply.status() == 201
+    expect holder.get("/jobs").status() == if is_replaced { 401 } else { 200 }
+    if is_replaced {
+      expect with_token("new", reply.text_at("token")).get("/jobs").status() == 200
+    }
   })
 }
 
