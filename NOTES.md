@@ -4,7 +4,7 @@
 - **What is the quantity needed rounded up to?** The spec doesn't say. Pieces are rounded up to a whole one. Areas and lengths are rounded up to 0.0001, the precision of a pack's size, so rounding never buys a pack that the exact fraction wouldn't. Rounding to whole meters would.
 - **What if the catalog can't supply one of a job's materials?** The whole shopping list is refused, and the reply names the line. A list that left the material out would be a short order.
 - **Is it private how many jobs there are?** Jobs are numbered from one counter, so the gaps in my ids count the jobs that others have added, though not whose they are or what's in them. Hiding that would take random ids, which would change the API.
-- **May staff act as an estimator?** Staff's own token reaches nobody else's jobs. But staff hand out tokens, so they could make a new one for an estimator and use it. That ends the estimator's own token.
+- **May staff act as an estimator?** Staff's own token reaches nobody else's jobs. But staff hand out tokens, so they could make a new one for an estimator, or for other staff, and use it. That ends the owner's own token. They can't do so for the admin.
 
 ## Rules that must always hold
 1. The quantity needed is my takeoff times one plus my waste factor, worked out exactly and rounded up.

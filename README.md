@@ -51,7 +51,7 @@ All but `GET /healthz` need a bearer token.
 | Route | Does |
 |-|-|
 | `POST /accounts` | Staff add an account, whose role is `estimator` or `staff` |
-| `POST /accounts/:id/token` | Staff give it a new token, which ends its last one |
+| `POST /accounts/:id/token` | Staff give it a new token, which ends its last one. Account 1 is the admin's, whose only token is ADMIN_TOKEN, so that gets 409 |
 | `PUT /catalog` | Staff replace the whole catalog from CSV |
 | `GET /catalog` | The whole catalog as JSON, gzipped if the client accepts that, with an ETag |
 | `GET /products?filter=&sort=` | Searches on `material`, `unit`, `price`, `pack_size`, `name` and `sku` |

@@ -62,5 +62,12 @@ pub Migrations is db.Schema {
           primary key (job_id, position))
         """,
     ),
+    db.step(
+      "forbid_stored_admin_token",
+      """
+        update account set token_hash = null where id = 1;
+        alter table account add constraint no_admin_token check (id <> 1 or token_hash is null)
+        """,
+    ),
   ]
 }
