@@ -167,3 +167,16 @@ test "a spreadsheet can't run a supplier's text as a formula, or drop a SKU's ze
     expect csv.rows(reply.body, ',')[1][..3] == ["Trim", "'007", "'=1+1"]
   })
 }
+
+// The SKU of each row of the CSV, for a job that buys one of each.
+fn sku_cells(skus: [Text]) -> List<Text> {
+  rows = List.filled_by(skus.size, at => "{skus[at]},Pack,Stock {at},m,1,1")
+  expect import_catalog(rows.map(row => row[..])).status() == 200
+  ann = add_estimator("ann")
+  path = add_job(ann, List.filled_by(skus.size, at => line("Stock {at}", "m", "1", "0")))
+  csv.rows(ann.get("{path}.csv").body, ',')[1..].map(row => copy row[1])
+}
+
+test "a spreadsheet can't turn the SKU of 12 mm marine ply into March 12" {
+  with_server(() => { expect sku_cells(["MAR12"]) == ["'MAR12"] })
+}
