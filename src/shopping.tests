@@ -180,3 +180,22 @@ fn sku_cells(skus: [Text]) -> List<Text> {
 test "a spreadsheet can't turn the SKU of 12 mm marine ply into March 12" {
   with_server(() => { expect sku_cells(["MAR12"]) == ["'MAR12"] })
 }
+
+test "any SKU that reads as a month and a number is marked, even among others" {
+  with_server(() => {
+    for month in [
+      "JAN", "Feb", "march", "APR", "May", "JUNE", "jul", "Aug", "SEPT", "Oct", "NOV", "December",
+    ] {
+      for sku in ["{month}12", "{month}-01", "{month} 2400", "9{month}", "12-{month}-18"] {
+        expect sku_cells(["PLY", sku]) == ["PLY", "'{sku}"]
+      }
+    }
+  })
+}
+
+test "other SKUs are left as they are" {
+  with_server(() => {
+    skus: List<Text> = ["B-10", "MA12", "MAR", "MARINE12", "MAR12X", "12"]
+    expect sku_cells(skus) == skus
+  })
+}
