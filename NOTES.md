@@ -30,5 +30,5 @@
 - One bad row or a repeated SKU refuses a whole import, and so does a file with no products. Extra columns are ignored.
 - The compressed catalog is kept in memory. A server that has restarted, or didn't make the import, compresses it once, when it's first asked. A catalog of under 1 KB is sent as it is.
 - Staff have their own jobs, and can't see anyone else's. If a job is saved twice at once, one whole version wins.
-- In the CSV, a cell that a spreadsheet would run as a formula or change as a number, such as 007, has a ' before it.
+- In the CSV, a cell that a spreadsheet would run as a formula or change as a number, such as 007, has a ' before it. If a list has a SKU that reads as an English date, such as MAR12, so does each of its SKUs that has a digit.
 - Limits: 200,000 products and 32 MiB for a catalog, 1,000 lines for a job, 200 characters for a name or a SKU, 100,000,000 for a pack size or a quantity with its waste, 1,000,000,000 for each part of a fraction, 10,000,000 for a price, and under 10,000,000,000,000 for a total.

@@ -83,7 +83,12 @@ fn download(caller: SignedIn<Text>, request: http.Request, id: Int) -> http.Resp
 
 // One row for each product. There's no row for the total, so that the cost column can be summed.
 fn as_sheet(materials: [Material]) -> csv.Writer {
-  var sheet = csv.Writer.for_people(',', columns: [:words, :words, :words])
+  // Only :codes protects such a SKU, but it puts a ' before every SKU that has a digit.
+  has_date = materials.any(
+    material => material.purchases.any(purchase => reads_as_date(purchase.product.sku))
+  )
+  skus: csv.ColumnFormat = if has_date { :codes } else { :words }
+  var sheet = csv.Writer.for_people(',', columns: [:words, skus, :words])
   sheet.write_row(["material", "sku", "name", "unit", "pack_size", "packs", "price", "cost"])
   for material in materials {
     for purchase in material.purchases {
@@ -103,4 +108,17 @@ fn as_sheet(materials: [Material]) -> csv.Writer {
   }
 
   sheet
+}
+
+const months: List<Text> = [
+  "january", "february", "march", "april", "may", "june", "july", "august", "september", "october",
+  "november", "december",
+]
+
+// Whether a spreadsheet could take the SKU for a date, as it would MAR12 or 1-Sept.
+fn reads_as_date(sku: Str) -> Bool {
+  letters = sku.bytes.filter(byte => byte.is_letter()).lower_ascii()
+  letters.size >= 3
+    and months.any(month => month.bytes.starts_with(letters))
+    and sku.bytes.any(byte => byte.is_digit())
 }
