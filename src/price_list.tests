@@ -40,3 +40,8 @@ test "a bad row is refused by its line" {
 test "a file with no products is refused" {
   expect refusal(each("", header)) == "400 the catalog has no products"
 }
+
+test "two extra columns may have the same name" {
+  file = "sku,notes,name,material,unit,pack_size,price,notes\nA,new,Trim,Trim,m,1,1,primed\n"
+  expect refusal(file) == "accepted"
+}
