@@ -45,3 +45,30 @@ test "two extra columns may have the same name" {
   file = "sku,notes,name,material,unit,pack_size,price,notes\nA,new,Trim,Trim,m,1,1,primed\n"
   expect refusal(file) == "accepted"
 }
+
+// A catalog of one product, with two more columns at the given positions.
+fn with_columns(first: (Int, Str), second: (Int, Str)) -> Text {
+  var names = header.trim().split(',').list(), cells = "A,Trim,Trim,m,2.4,6".split(',').list()
+  for (at, name) in [first, second] {
+    names.insert(at, name)
+    cells.insert(at, "1")
+  }
+
+  "{names.join(",")}\n{cells.join(",")}\n"
+}
+
+test "extra columns change nothing, whatever they're called and wherever they are" {
+  names: List<Str> = ["notes", " notes ", "", "PRICE"]
+  file = with_columns((each(0..=6), names[each(0..4)]), (each(0..=7), names[each(0..4)]))
+  expect read(file) == read("{header}A,Trim,Trim,m,2.4,6")
+}
+
+test "a file that repeats one of a product's own columns is refused" {
+  name = each("sku", "name", "material", "unit", "pack_size", "price", " price ")
+  expect refusal(with_columns((each(0..=6), name), (0, each("notes", name)))).starts_with("400")
+}
+
+test "a file whose last quote isn't closed is refused, and a closed one may span lines" {
+  expect refusal("{header}A,Trim,Trim,m,1,1\nB,\"Trim\n").starts_with("400")
+  expect read("{header}A,\"Trim\r\noak\",Trim,m,1,1")[0].name == "Trim\r\noak"
+}
