@@ -27,8 +27,8 @@
 - The planner never settles for a dearer mix. It searches under a ceiling on a line's cost, which it raises until a mix fits. After 5 million tries under one ceiling it refuses with `too_many_mixes`, which takes many sizes at almost exactly one price per unit. A list that takes over a minute in all gets 504.
 - Prices are in one currency, which isn't named. A price may be 0.
 - Each page of a search comes from one catalog. If there's an import between two pages, the second comes from the new one.
-- One bad row or a repeated SKU refuses a whole import, and so does a file with no products. Extra columns are ignored.
+- One bad row or a repeated SKU refuses a whole import, and so does a file with no products. Extra columns are ignored, even if they share a name, but a product's own can't be repeated.
 - The compressed catalog is kept in memory. A server that has restarted, or didn't make the import, compresses it once, when it's first asked. A catalog of under 1 KB is sent as it is.
 - Staff have their own jobs, and can't see anyone else's. If a job is saved twice at once, one whole version wins.
 - In the CSV, a cell that a spreadsheet would run as a formula or change as a number, such as 007, has a ' before it. If a list has a SKU that reads as an English date, such as MAR12, so does each of its SKUs that has a digit.
-- Limits: 200,000 products and 32 MiB for a catalog, 1,000 lines for a job, 200 characters for a name or a SKU, 100,000,000 for a pack size or a quantity with its waste, 1,000,000,000 for each part of a fraction, 10,000,000 for a price, and under 10,000,000,000,000 for a total.
+- Limits: 200,000 products, 1,000 columns and 32 MiB for a catalog, 1,000 lines for a job, 200 characters for a name or a SKU, 100,000,000 for a pack size or a quantity with its waste, 1,000,000,000 for each part of a fraction, 10,000,000 for a price, and under 10,000,000,000,000 for a total.

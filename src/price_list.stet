@@ -1,6 +1,7 @@
 // Reads a supplier's catalog from CSV.
 import csv
 import error
+import system
 import ./product { Product }
 
 const max_products = 200_000
@@ -24,9 +25,9 @@ pub fn read(file: [u8]) -> List<Product> {
 }
 
 fn read_rows(text: Str) -> List<Product> {
-  var reader = csv.named_reader(text, ',', max_columns)
   var products = List<Product>(), lines = Map<Text, Int>()
-  while reader.next() {
+  for_each_row(text, reader => {
+    if products.is_empty() { check_columns(reader.names) }
     if products.size == max_products {
       fail error.new(413, "a catalog can have at most {max_products} products")
     }
@@ -38,7 +39,37 @@ fn read_rows(text: Str) -> List<Product> {
 
     lines[product.sku] = reader.line
     products.push(product)
-  }
+  })
 
   products
+}
+
+// Extra columns may share a name, but with two prices there's no knowing which is meant.
+fn check_columns(names: [Text]) {
+  for column in csv.column_names<Product>() {
+    if names.count(name => name.trim() == column) > 1 {
+      fail error.with_field(error.bad_request("two columns have this name"), column)
+    }
+  }
+}
+
+// This reads by lines because `csv.named_reader` refuses any name that's repeated.
+fn for_each_row<E>(text: Str, use_row: fn(csv.LineReader) fails E) {
+  var reader = csv.named_line_reader_with(csv.Options {
+    header_rules: csv.HeaderRules { duplicate_names: :first },
+    max_row_bytes: system.no_limit,
+    max_cells: max_columns,
+  })
+
+  var rest = text.bytes
+  while not rest.is_empty() or reader.is_mid_row() {
+    end = min(rest.find_or_end('\n') + 1, rest.size)
+    match if rest.is_empty() { reader.end() } else { reader.add_line(rest[..end]) } {
+      :row => use_row(reader)
+      :need_input => {}
+      :invalid(kind) => fail csv.ParseError { line: reader.error_line(), kind }
+    }
+
+    rest = rest[end..]
+  }
 }
