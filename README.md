@@ -101,6 +101,7 @@ NOTES.md has the limits and the finer rules.
 - Names beyond ASCII, in takeoffs and searches.
 - That the search finishes for suppliers who charge by the unit, with up to 50 sizes and discounts for bundles and pallets.
 - That the largest sizes and prices don't overflow the search.
+- That an account has just one working token.
 - Catalog searches, compressing once, imports that race or fail partway, and reads during an import.
 - That no reply to another estimator or to staff depends on what's in my jobs, and that they can't change them.
 - The largest catalog with the largest job, on two real servers (test/largest.py). On four cores, importing 200,000 products takes about 5 s, and planning 1,000 lines from them about 2 s.
