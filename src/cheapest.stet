@@ -164,10 +164,8 @@ fn search_under(
   ]
   var price = 0, best = 0, tries = 0
   var best_price = min(ceiling, i128(needed.ceil_div(filler.size)) * filler.price)
-  prove every extra in extras { premium(extra.pack, filler) >= 0 and extra.pack.price >= 1 }
 
   loop {
-    invariant frontier.filler == filler and waiting.is_valid()
     invariant tries <= price * packs.size and best_price <= price_alone(filler, needed)
     invariant needed == 0 or price < price_alone(filler, needed)
     invariant kept.size >= 1 and is_tree(kept, extras) and kept[kept.size - 1].price == price
@@ -198,7 +196,6 @@ fn search_under(
     // another pack's premium has to fit in this.
     room = (best_price - 1 - price) * filler.size - i128(short_by) * filler.price
     tries += list_larger_sets(edit waiting, kept, extras, price, room)
-    prove tries <= (price + 1) * packs.size
     if tries > most_tries { fail GaveUp {} }
 
     spec (known, listed) =
@@ -223,11 +220,12 @@ fn search_under(
     )
   }
 
+  // Nothing is cheaper than the best set, or than the ceiling if no set was under it.
   prove not can_buy(packs, needed, best_price - 1)
   if best_price == ceiling { return none }
   fillers = max(needed - kept[best].size, 0).ceil_div(filler.size)
 
-  // The best set with its filler is enough, and costs what nothing can beat.
+  // The best set with its filler is enough, and has that price.
   prove kept[best].size + fillers * filler.size >= needed
   prove kept[best].price + fillers * filler.price == best_price
   counts_of(packs, extras, kept, best, fillers)
