@@ -1,33 +1,35 @@
 # Notes
 
 ## Open questions
-- **What is the quantity needed rounded up to?** The spec doesn't say. Pieces are rounded up to a whole one. Areas and lengths are rounded up to 0.0001, the precision of a pack's size, so rounding never buys a pack that the exact fraction wouldn't. Rounding to whole meters would.
-- **What if the catalog can't supply one of a job's materials?** The whole shopping list is refused, and the reply names the line. A list that left the material out would be a short order.
-- **What if the cheapest mix can't be found in time?** The whole shopping list is refused with `too_many_mixes`. That's rare, but 40 large sizes at exactly one price per unit can do it. The other way would be to send the best mix so far, marked as maybe not the cheapest.
-- **Should every SKU in the CSV have a ' before it?** That would keep any spreadsheet from changing one, but Excel shows the mark. So only lists that plainly need it are marked, and a spreadsheet in another language could still take a SKU such as OKT12 for a date.
-- **Should one estimator's use be limited?** It isn't. They can save any number of jobs, and 60 very long searches at once can hold up everyone's searches for 10 s.
-- **Is it private how many jobs there are?** Jobs are numbered from one counter, so the gaps in my ids count the jobs that others have added, though not whose they are or what's in them. Hiding that would take random ids, which would change the API.
-- **May staff act as an estimator?** Staff's own token reaches nobody else's jobs. But staff hand out tokens, so they could make a new one for an estimator, or for other staff, and use it. That ends the owner's own token. They can't do so for the admin.
+None.
 
 ## Rules that must always hold
-1. The quantity needed is my takeoff times one plus my waste factor, worked out exactly and rounded up.
-2. I'm never short: the packs for a material cover the quantity needed.
+1. Each line wants its quantity times one plus its own waste factor. The lines of one material and unit are bought together, as one entry, whose quantity needed is the exact sum of what they want, rounded up once.
+2. I'm never short: the packs for an entry cover the quantity needed.
 3. I never buy a spare pack: take any one away, and the quantity is no longer covered.
 4. I only get packs of the material that I asked for, in its kind of unit. An area never turns into lengths.
 5. No other mix of the catalog's packs covers the quantity for less money.
 6. I see one whole catalog, the latest. An import that fails changes nothing.
 7. No other estimator can see or change my jobs.
+8. The shares of an entry add up to its cost, and the rooms add up to the total, to the cent. No share is a whole cent or more from its exact proportion.
+9. Splitting a line between rooms, at the same waste, or reordering lines, never changes which packs I buy.
 
 ## Other rules
-- Materials' names match whatever their case, whatever spaces are around them, and whether an accent is typed with its letter or after it. Accents count, so Étai isn't Etai. The Turkish İ and ı don't match i and I. That goes for takeoffs and searches alike.
-- A takeoff can't have two lines with the same material and unit, since rounding them up apart could buy a spare pack. The same material in another unit is a separate line.
+- Pieces are rounded up to a whole one. Areas and lengths are rounded up to 0.0001, the precision of a pack's size, so rounding never buys a pack that the exact fraction wouldn't.
+- Names of materials and of rooms match whatever their case, whatever spaces are around them, and whether an accent is typed with its letter or after it. Accents count, so Étai isn't Etai. The Turkish İ and ı don't match i and I. That goes for takeoffs and searches alike.
+- A line's room is saved and shown as written. If it's left out or null, the line has no room, and is shown without one. Having no room counts as one more room.
+- A room can't have two lines with the same material and unit, which gets `repeated_material`. The same material in another unit is a separate entry.
+- Saving gets `too_large` at the earliest line that takes its entry's sum over the limit. If a job has a repeat as well, the earlier fault is named, and on one line that's the repeat.
+- Entries and rooms come in the order of their first lines, and are spelled as on those, even if their quantity is 0. In rooms.csv, each row has its own line's spelling.
+- An entry's cost is shared in proportion to what its lines want, before any rounding. Each share is rounded down to a cent. The cents left over go one each to the lines that lost most by that, the earlier line first in a tie.
+- If one entry can't be bought, the whole shopping list is refused, and so is rooms.csv. The 422 is for the first such entry, and names its first line whose quantity isn't 0.
 - A waste factor is a fraction in quotes, or "0". It may be over 1. A decimal or a percentage is refused.
 - A takeoff may have part of a piece, but a pack may not.
-- A line whose quantity is 0 buys nothing, and needs no product.
+- A line whose quantity is 0 costs 0.00. An entry with only such lines buys nothing, and needs no product.
 - Lengths and areas are simply added up. Offcuts are the waste factor's job, and there's no cutting plan.
 - A shopping list isn't stored. It uses the catalog of the moment, and its JSON gives that catalog's version.
 - If several mixes tie for the lowest price, any may be chosen, but the same job and catalog always get the same one, whatever the order of the catalog's rows.
-- The planner never settles for a dearer mix. It searches under a ceiling on a line's cost, which it raises until a mix fits. After 5 million tries under one ceiling it refuses with `too_many_mixes`, which takes many sizes at almost exactly one price per unit. A list that takes over a minute in all gets 504.
+- The planner never settles for a dearer mix. It searches under a ceiling on an entry's cost, which it raises until a mix fits. After 5 million tries under one ceiling it refuses the whole list with `too_many_mixes`, which takes many sizes at almost exactly one price per unit. A list that takes over a minute in all gets 504.
 - Prices are in one currency, which isn't named. A price may be 0.
 - In a search, only `material` matches as it does in a takeoff. For other fields `=` is exact, so `unit = "M2"` finds nothing, and `contains` and `starts_with` only ignore the case of A to Z.
 - Each page of a search comes from one catalog. If there's an import between two pages, the second comes from the new one.
@@ -36,5 +38,8 @@
 - `GET /healthz` doesn't ask the database, so it gives 200 while that's down and other routes give 503.
 - The compressed catalog is kept in memory. A server that has restarted, or didn't make the import, compresses it once, when it's first asked. A catalog of under 1 KB is sent as it is.
 - Staff have their own jobs, and can't see anyone else's. If a job is saved twice at once, one whole version wins.
-- In the CSV, a cell that a spreadsheet would run as a formula or change as a number, such as 007, has a ' before it. If a list has a SKU that reads as an English date, such as MAR12, so does each of its SKUs that has a digit.
-- Limits: 200,000 products, 1,000 columns and 32 MiB for a catalog, 1,000 lines for a job, 200 characters for a name or a SKU, 100,000,000 for a pack size or a quantity with its waste, 1,000,000,000 for each part of a fraction, 10,000,000 for a price, and under 10,000,000,000,000 for a total.
+- Staff may issue a token for any account but the admin's, and so could act as its owner. That ends the owner's own token.
+- The number of jobs isn't private. They're numbered from one counter, so the gaps in my ids count the jobs that others have added.
+- An estimator's use isn't limited. They can save any number of jobs, and many long searches at once can hold up everyone's.
+- In either CSV, a cell that a spreadsheet would run as a formula or change as a number, such as 007, has a ' before it. If a list has a SKU that reads as an English date, such as MAR12, so does each of its SKUs that has a digit. SKUs are marked only where that's needed, and a material or a room with such a name isn't marked.
+- Limits: 200,000 products, 1,000 columns and 32 MiB for a catalog, 1,000 lines for a job, 200 characters for a name, a room or a SKU, 100,000,000 for a pack size or an entry's sum with its waste, 1,000,000,000 for each part of a fraction, 10,000,000 for a price, and under 10,000,000,000,000 for a total.
