@@ -69,5 +69,8 @@ pub Migrations is db.Schema {
         alter table account add constraint no_admin_token check (id <> 1 or token_hash is null)
         """,
     ),
+
+    // An older build would buy each room's line apart, with packs to spare, so it mustn't start.
+    db.step("add_rooms", "alter table takeoff_line add column room text").block_rollback(),
   ]
 }

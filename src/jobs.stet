@@ -16,7 +16,9 @@ pub fn add_routes(edit router: http.Router<Text>) {
   router.read("GET /jobs", list_jobs)
   router.query("GET /jobs/:id", find_job)
   router.change("DELETE /jobs/:id", delete_job)
-  router.with(http.Options { max_body: 2 << 20 }, group => {
+
+  // This fits 1,000 lines with the longest names, even if JSON escapes each character in 12 bytes.
+  router.with(http.Options { max_body: 5 << 20 }, group => {
     group.change("POST /jobs", add_job)
     group.change("PUT /jobs/:id", replace_job)
   })

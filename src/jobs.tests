@@ -1,7 +1,7 @@
 import keys
 import tasks
 import server/scenarios
-import ./scenes { add_estimator, job_body, line, test_keys, with_server }
+import ./scenes { add_estimator, job_body, line, line_in, test_keys, with_server }
 
 with scenarios
 with Keys, keys.KeyChecks = test_keys()
@@ -29,6 +29,16 @@ test "a job is saved, replaced and deleted, and the next one is left alone" {
   })
 }
 
+test "a room is shown as it was written, and a line that has none is shown without one" {
+  with_server(() => {
+    ann = add_estimator("ann")
+    in_hall = line_in(" HALL é", "Board", "m2", "1.0000", "0/1")
+    added = ann.post("/jobs", job_body("Loft", [in_hall, trim().replace("\{", `{"room":null,`)]))
+    expect added.status() == 201 and added.json_at("takeoff") == "[{in_hall},{trim()}]"
+    expect ann.get("/jobs/{added.int_at("id")}").body == added.body
+  })
+}
+
 test "a bad line is refused by its position, and the job stays as it was" {
   with_server(() => {
     ann = add_estimator("ann")
@@ -41,6 +51,9 @@ test "a bad line is refused by its position, and the job stays as it was" {
       (line("Trim", "m", "1.00001", "0"), "takeoff[1].quantity"),
       (line("Trim", "m", "1", "0.14"), "takeoff[1].waste"),
       (line("Trim", "ft", "1", "0"), "takeoff[1].unit"),
+      (line_in("", "Trim", "m", "1", "0"), "takeoff[1].room"),
+      (line_in("  ", "Trim", "m", "1", "0"), "takeoff[1].room"),
+      (line_in("é".repeat(201), "Trim", "m", "1", "0"), "takeoff[1].room"),
     ] {
       reply = ann.put(path, job_body("Attic", [board(), bad]))
       expect reply.status() == 400 and reply.text_at("field") == field

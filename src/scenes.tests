@@ -84,6 +84,10 @@ pub fn line(material: Str, unit: Str, quantity: Str, waste: Str) -> Text {
     """
 }
 
+pub fn line_in(room: Str, material: Str, unit: Str, quantity: Str, waste: Str) -> Text {
+  "\{\"room\":{json.quote(room)},{line(material, unit, quantity, waste)[1..]}"
+}
+
 pub fn job_body(name: Str, takeoff: [Text]) -> Text {
   "\{\"name\":{json.quote(name)},\"takeoff\":[{takeoff.join(",")}]}"
 }

@@ -7,7 +7,7 @@ import ./measure { Amount, Quantity, Unit }
 import ./product { Name, material_key }
 import ./waste { Waste }
 
-pub data Line { material: Name, unit: Unit, quantity: Quantity, waste: Waste }
+pub data Line { room: Name? = none, material: Name, unit: Unit, quantity: Quantity, waste: Waste }
 pub Line is Json
 pub Line is Row
 
