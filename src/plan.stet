@@ -4,7 +4,7 @@ import ./measure { Amount, Cost, Money, Quantity, Unit }
 import ./packs { Purchase, are_from, covered, has_many_mixes, has_no_spare, is_sold, price_of }
 import ./product { Product, material_key }
 import ./takeoff { Line }
-import ./waste { is_enough }
+import ./wants { is_enough }
 
 part proofs/plan
 
@@ -27,8 +27,7 @@ pub data Unplanned { at: Size, reason: Reason }
 // Whether buying these would do for a line: they're its own products, and hold its takeoff and
 // waste.
 spec fn would_do(purchases: [Purchase], line: Line, products: [Product]) -> Bool {
-  are_from(purchases, products, line.material, line.unit)
-    and is_enough(covered(purchases), line.quantity, line.waste)
+  are_from(purchases, products, line.material, line.unit) and is_enough(covered(purchases), [line])
 }
 
 // Nothing that would do for the line costs less than `cents`.
@@ -41,8 +40,8 @@ spec fn costs_at_least(line: Line, products: [Product], cents: Int) -> Bool {
 // All that an estimator is promised about a line.
 spec fn is_right(material: Material, line: Line, products: [Product]) -> Bool {
   material.takeoff == line
-    and is_enough(material.needed.units, line.quantity, line.waste)
-    and not is_enough(material.needed.units - line.unit.step.units, line.quantity, line.waste)
+    and is_enough(material.needed.units, [line])
+    and not is_enough(material.needed.units - line.unit.step.units, [line])
     and material.needed.units % line.unit.step.units == 0
     and material.covered.units == covered(material.purchases)
     and material.covered >= material.needed
@@ -66,7 +65,7 @@ const too_many_cents = 1_000_000_000_000_000
 spec fn Reason.holds(self, line: Line, products: [Product], spent: Int) -> Bool {
   line.quantity > 0 and match self {
     :no_product => not is_sold(products, line.material, line.unit)
-    :too_many_mixes => waste.quantity_needed(line.quantity, line.waste, line.unit) is some(needed)
+    :too_many_mixes => wants.quantity_needed([line], line.unit) is some(needed)
       and has_many_mixes(products, line.material, line.unit, needed)
     :too_costly => is_sold(products, line.material, line.unit)
       and costs_at_least(line, products, too_many_cents - spent)
@@ -122,12 +121,10 @@ fn for_line(line: Line, products: [Product]) -> Material {
   claim if fails Reason(reason) { reason.holds(line, products, 0) }
 
   // Nobody runs out on site: the packs hold the takeoff and its waste, before any rounding.
-  claim if succeeds {
-    is_enough(covered(result.purchases), line.quantity, line.waste)
-  }
+  claim if succeeds { is_enough(covered(result.purchases), [line]) }
 
-  needed = waste.quantity_needed(line.quantity, line.waste, line.unit)
-    else panic("a takeoff is validated before it's saved")
+  needed =
+    wants.quantity_needed([line], line.unit) else panic("a takeoff is validated before it's saved")
   purchases = packs.choose(products, line.material, line.unit, needed) catch refusal {
     fail match refusal {
       :no_product => Reason.no_product

@@ -3,8 +3,9 @@ import error
 import json { Json }
 import sql { Row }
 import unicode
-import ./measure { Amount, Quantity, Unit }
+import ./measure { Quantity, Unit }
 import ./product { Name, material_key }
+import ./wants
 import ./waste { Waste }
 
 pub data Line { room: Name? = none, material: Name, unit: Unit, quantity: Quantity, waste: Waste }
@@ -20,7 +21,7 @@ spec fn Line.repeats(self, earlier: Line) -> Bool {
 // No line has an earlier one's material and unit, or needs more than the largest quantity.
 pub spec fn is_valid(takeoff: [Line]) -> Bool {
   every at in 0..takeoff.size {
-    waste.is_enough(Amount(100_000_000).units, takeoff[at].quantity, takeoff[at].waste)
+    wants.is_within_limit([takeoff[at]])
       and every earlier in 0..at { not takeoff[at].repeats(takeoff[earlier]) }
   }
 }
@@ -39,7 +40,7 @@ pub fn validate(takeoff: [Line]) {
       )
     }
 
-    if waste.quantity_needed(line.quantity, line.waste, line.unit) is none {
+    if wants.quantity_needed([line], line.unit) is none {
       fail about_line(
         at,
         error.bad_request("with its waste, the quantity is too large", code: "too_large"),

@@ -1,5 +1,4 @@
-// Waste factors, and the quantity that a takeoff needs once its waste is added.
-import ./measure { Amount, Quantity, Unit }
+// Waste factors.
 
 type Numerator = Int where 0 <= it <= 1_000_000_000
 type Denominator = Int where 1 <= it <= 1_000_000_000
@@ -23,28 +22,4 @@ pub Waste is FromText {
       denominator: try Denominator.of(try (try below).parse_digits(10)),
     }
   }
-}
-
-// Whether `units` ten-thousandths are at least takeoff * (1 + waste), with no rounding.
-pub spec fn is_enough(units: Int, takeoff: Quantity, waste: Waste) -> Bool {
-  units * waste.denominator >= takeoff.units * (waste.denominator + waste.numerator)
-}
-
-// Returns takeoff * (1 + waste), rounded up to the unit's step, or none if that's too large to be a
-// Quantity.
-pub fn quantity_needed(takeoff: Quantity, waste: Waste, unit: Unit) -> Quantity? {
-  claim (result is not none) == is_enough(Amount(100_000_000).units, takeoff, waste)
-  claim if result is some(needed) {
-    is_enough(needed.units, takeoff, waste)
-      and needed.units % unit.step.units == 0
-      and not is_enough(needed.units - unit.step.units, takeoff, waste)
-  }
-
-  // Waste never shrinks a takeoff.
-  claim if result is some(needed) { needed >= takeoff }
-
-  above = i128(takeoff.units) * (waste.denominator + waste.numerator)
-  below = i128(unit.step.units) * waste.denominator
-  steps = (above + below - 1) / below
-  Quantity.of(Amount.units(try Int.of(steps * unit.step.units)))
 }

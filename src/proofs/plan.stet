@@ -11,7 +11,7 @@ proof fn covers_whole_steps(purchases: [Purchase], unit: Unit) {
 // Packs hold whole steps, so any that hold the exact fraction also hold the quantity needed.
 proof fn covers_needed(rival: [Purchase], line: Line, products: [Product], needed: Quantity) {
   require would_do(rival, line, products), needed.units % line.unit.step.units == 0
-  require not is_enough(needed.units - line.unit.step.units, line.quantity, line.waste)
+  require not is_enough(needed.units - line.unit.step.units, [line])
   claim covered(rival) >= needed.units
 
   covers_whole_steps(rival, line.unit)
