@@ -63,6 +63,41 @@ test "a bad line is refused by its position, and the job stays as it was" {
   })
 }
 
+// The status of saving a job with these lines, and for a refusal its code and field.
+fn saving(lines: [Text]) -> Text {
+  reply = add_estimator("ann").post("/jobs", job_body("Loft", lines))
+  if reply.status() == 201 { return "201" }
+  "{reply.status()} {reply.text_at("code")} {reply.text_at("field")}"
+}
+
+test "a material and unit may be repeated in another room, but not in the same one" {
+  with_server(() => {
+    repeated = "400 repeated_material takeoff[1]"
+    hall = line_in("Hall", "Board", "m2", "1", "0")
+    hall_again = line_in(" HALL", "board", "m2", "2", "1/10")
+    (nowhere, nowhere_again) = (line("Board", "m2", "1", "0"), line("board", "m2", "2", "1/10"))
+    expect saving([hall, hall_again]) == repeated and saving([nowhere, nowhere_again]) == repeated
+    expect saving([hall, nowhere_again]) == "201" and saving([nowhere, hall_again]) == "201"
+    for (other, outcome) in [("E\u{301}TAGE\u{a0}", repeated), ("Etage", "201")] {
+      expect saving(["Étage", other].map(room => line_in(room, "Trim", "m", "1", "0"))) == outcome
+    }
+  })
+}
+
+test "the limit is on a material's sum, and the earliest line that takes one over it is named" {
+  with_server(() => {
+    start = [line_in("A", "Board", "m2", "60000000", "0"), line_in("A", "Trim", "m", "1", "0")]
+    over = line_in("B", "Board", "m2", "40000000", "1/100")
+    expect saving(start + [over]) == "400 too_large takeoff[2]"
+    expect saving(start + [line_in("B", "Board", "m2", "40000000", "0")]) == "201"
+    expect saving(start + [line_in("B", "Board", "m", "100000000", "0")]) == "201"
+    expect saving(start + [line_in("B", "Trim", "m", "100000000", "0"), over])
+      == "400 too_large takeoff[2]"
+    expect saving(start + [over, start[1]]) == "400 too_large takeoff[2]"
+    expect saving(start + [start[0]]) == "400 repeated_material takeoff[2]"
+  })
+}
+
 test "a material beyond ASCII can't be repeated in another spelling" {
   with_server(() => {
     ann = add_estimator("ann")

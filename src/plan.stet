@@ -2,15 +2,19 @@
 import json { Json }
 import ./measure { Amount, Cost, Money, Quantity, Unit }
 import ./packs { Purchase, are_from, covered, has_many_mixes, has_no_spare, is_sold, price_of }
-import ./product { Product, material_key }
-import ./takeoff { Line }
-import ./wants { is_enough }
+import ./product { Name, Product, material_key }
+import ./takeoff { Line, entry_of, first_lines }
+import ./wants { is_enough, is_needed }
 
 part proofs/plan
 
-// What to buy for one line of a takeoff. `covered` is how much the purchases hold.
+// One entry of a shopping list, which is what to buy for the lines of one material and unit.
+// `covered` is how much the purchases hold, and `takeoff` is the line if there's just one.
 pub data Material {
-  takeoff: Line,
+  material: Name,
+  unit: Unit,
+  takeoff: Line?,
+  lines: List<Line>,
   needed: Quantity,
   covered: Amount,
   purchases: List<Purchase>,
@@ -24,108 +28,129 @@ pub data Plan { materials: List<Material>, total: Cost }
 pub type Reason = no_product | too_many_mixes | too_costly
 pub data Unplanned { at: Size, reason: Reason }
 
-// Whether buying these would do for a line: they're its own products, and hold its takeoff and
-// waste.
-spec fn would_do(purchases: [Purchase], line: Line, products: [Product]) -> Bool {
-  are_from(purchases, products, line.material, line.unit) and is_enough(covered(purchases), [line])
+// Whether buying these would do for an entry's lines: they're its own products, and hold all that
+// the lines want.
+spec fn would_do(purchases: [Purchase], entry: [Line], products: [Product]) -> Bool {
+  entry.size >= 1
+    and are_from(purchases, products, entry[0].material, entry[0].unit)
+    and is_enough(covered(purchases), entry)
 }
 
-// Nothing that would do for the line costs less than `cents`.
-spec fn costs_at_least(line: Line, products: [Product], cents: Int) -> Bool {
+// Nothing that would do for the entry costs less than `cents`.
+spec fn costs_at_least(entry: [Line], products: [Product], cents: Int) -> Bool {
   every rival: List<Purchase> {
-    if would_do(rival, line, products) { price_of(rival) >= cents }
+    if would_do(rival, entry, products) { price_of(rival) >= cents }
   }
 }
 
-// All that an estimator is promised about a line.
-spec fn is_right(material: Material, line: Line, products: [Product]) -> Bool {
-  material.takeoff == line
-    and is_enough(material.needed.units, [line])
-    and not is_enough(material.needed.units - line.unit.step.units, [line])
-    and material.needed.units % line.unit.step.units == 0
+// All that an estimator is promised about an entry.
+spec fn is_right(material: Material, entry: [Line], products: [Product]) -> Bool {
+  entry.size >= 1
+    and material.material == entry[0].material
+    and material.unit == entry[0].unit
+    and material.takeoff == (if entry.size == 1 { some(entry[0]) } else { none })
+    and material.lines == entry
+    and is_needed(material.needed, entry, material.unit)
     and material.covered.units == covered(material.purchases)
     and material.covered >= material.needed
     and has_no_spare(material.purchases, material.needed)
     and material.cost.units == price_of(material.purchases)
-    and would_do(material.purchases, line, products)
-    and costs_at_least(line, products, material.cost.units)
+    and would_do(material.purchases, entry, products)
+    and costs_at_least(entry, products, material.cost.units)
 }
 
 spec fn total_of(materials: [Material]) -> Int { materials.sum(material => material.cost.units) }
 
+// These are right for the takeoff's first entries, in order.
 spec fn are_right(materials: [Material], lines: [Line], products: [Product]) -> Bool {
-  materials.size == lines.size
-    and every at in 0..lines.size { is_right(materials[at], lines[at], products) }
+  firsts = first_lines(lines)
+  materials.size <= firsts.size and every at in 0..materials.size {
+    is_right(materials[at], entry_of(firsts[at], lines), products)
+  }
 }
 
 // A total has to be under this many cents.
 const too_many_cents = 1_000_000_000_000_000
 
-// Whether the reason is true of a line, once the lines before it have cost `spent`.
-spec fn Reason.holds(self, line: Line, products: [Product], spent: Int) -> Bool {
-  line.quantity > 0 and match self {
-    :no_product => not is_sold(products, line.material, line.unit)
-    :too_many_mixes => wants.quantity_needed([line], line.unit) is some(needed)
-      and has_many_mixes(products, line.material, line.unit, needed)
-    :too_costly => is_sold(products, line.material, line.unit)
-      and costs_at_least(line, products, too_many_cents - spent)
+// Whether the reason is true of an entry, once the entries before it have cost `spent`.
+spec fn Reason.holds(self, entry: [Line], products: [Product], spent: Int) -> Bool {
+  first = entry.first() else return false
+  entry.any(line => line.quantity > 0) and match self {
+    :no_product => not is_sold(products, first.material, first.unit)
+    :too_many_mixes => any needed: Quantity {
+      is_needed(needed, entry, first.unit)
+        and has_many_mixes(products, first.material, first.unit, needed)
+    }
+    :too_costly => is_sold(products, first.material, first.unit)
+      and costs_at_least(entry, products, too_many_cents - spent)
   }
 }
 
-// Plans every line of a valid takeoff, or fails with the first that it can't.
+// Plans every entry of a valid takeoff, or fails with the first that it can't.
 pub fn for_takeoff(lines: [Line], products: [Product]) -> Plan {
-  claim if succeeds { are_right(result.materials, lines, products) }
+  spec firsts = first_lines(lines)
+  claim if succeeds {
+    result.materials.size == firsts.size and are_right(result.materials, lines, products)
+  }
+
   claim if succeeds { result.total.units == total_of(result.materials) }
 
-  // The reason is true of the line that it names, and all the lines before that could be bought.
+  // The reason is true of an entry, and all the entries before that could be bought. The line is
+  // its first that has a quantity.
   claim if fails Unplanned { at, reason } {
-    at < lines.size and any earlier: List<Material> {
-      are_right(earlier, lines[..at], products)
+    any earlier: List<Material> {
+      earlier.size < firsts.size
+        and are_right(earlier, lines, products)
         and total_of(earlier) < too_many_cents
-        and reason.holds(lines[at], products, total_of(earlier))
+        and reason.holds(entry_of(firsts[earlier.size], lines), products, total_of(earlier))
+        and is_first_with_quantity(at, firsts[earlier.size], lines)
     }
   }
 
   by_material = products.group_by(product => material_key(product.material))
   var materials = List<Material>(), total: Cost = 0
-  for at, line in lines {
-    invariant are_right(materials, lines[..at], products) and total.units == total_of(materials)
-
-    offers: [Product] = by_material.get(material_key(line.material)) else []
-    prove every product in offers { products.has(product) }
-    prove every product in products {
-      if product.is_for(line.material, line.unit) { offers.has(product) }
+  for entry in takeoff.entries(lines) {
+    offers: [Product] = by_material.get(material_key(entry[0].material)) else []
+    material = for_entry(entry, offers) catch reason {
+      fail Unplanned { at: first_with_quantity(entry[0], lines), reason }
     }
 
-    prove offers.count(product => product.is_for(line.material, line.unit))
-      == products.count(product => product.is_for(line.material, line.unit))
-    material = for_line(line, offers) catch reason {
-      prove reason.holds(line, products, total_of(materials))
-      fail Unplanned { at, reason }
-    }
-
-    prove is_right(material, line, products)
-    total = Cost.of(total + material.cost) else {
-      prove Reason.too_costly.holds(line, products, total_of(materials))
-      fail Unplanned { at, reason: :too_costly }
-    }
-
+    total = Cost.of(total + material.cost)
+      else fail Unplanned { at: first_with_quantity(entry[0], lines), reason: :too_costly }
     materials.push(material)
   }
 
   Plan { materials, total }
 }
 
-fn for_line(line: Line, products: [Product]) -> Material {
-  claim if succeeds { is_right(result, line, products) }
-  claim if fails Reason(reason) { reason.holds(line, products, 0) }
+spec fn is_first_with_quantity(at: Int, first: Line, lines: [Line]) -> Bool {
+  0 <= at < lines.size
+    and lines[at].is_bought_with(first)
+    and lines[at].quantity > 0
+    and every line in lines[..at] { line.quantity == 0 or not line.is_bought_with(first) }
+}
 
-  // Nobody runs out on site: the packs hold the takeoff and its waste, before any rounding.
-  claim if succeeds { is_enough(covered(result.purchases), [line]) }
+// Returns the position of the line that a refusal names, for the entry that starts with `first`.
+fn first_with_quantity(first: Line, lines: [Line]) -> Size {
+  claim is_first_with_quantity(result, first, lines)
 
+  key = first.entry_key()
+  lines.find_where(line => line.quantity > 0 and line.entry_key() == key)
+    else panic("an entry that needs nothing isn't refused")
+}
+
+fn for_entry(entry: [Line], products: [Product]) -> Material {
+  require entry.size >= 1
+  claim if succeeds { is_right(result, entry, products) }
+  claim if fails Reason(reason) { reason.holds(entry, products, 0) }
+
+  // Nobody runs out on site: the packs hold every room's takeoff and waste, before any rounding.
+  claim if succeeds { is_enough(covered(result.purchases), entry) }
+
+  first = entry[0]
   needed =
-    wants.quantity_needed([line], line.unit) else panic("a takeoff is validated before it's saved")
-  purchases = packs.choose(products, line.material, line.unit, needed) catch refusal {
+    wants.quantity_needed(entry, first.unit) else panic("a takeoff is validated before it's saved")
+  purchases = packs.choose(products, first.material, first.unit, needed) catch refusal {
     fail match refusal {
       :no_product => Reason.no_product
       :too_many_mixes => Reason.too_many_mixes
@@ -133,14 +158,23 @@ fn for_line(line: Line, products: [Product]) -> Material {
   }
 
   prove every rival: List<Purchase> {
-    if would_do(rival, line, products) { covered(rival) >= needed.units }
+    if would_do(rival, entry, products) { covered(rival) >= needed.units }
   } by {
-    covers_needed(rival, line, products, needed)
+    covers_needed(rival, entry, products, needed)
   }
 
   held = purchases.sum(purchase => purchase.packs * purchase.product.pack_size.units)
   cost = cost_of(purchases) else fail Reason.too_costly
-  Material { takeoff: line, needed, covered: Amount.units(held), purchases, cost }
+  Material {
+    material: first.material,
+    unit: first.unit,
+    takeoff: if entry.size == 1 { first } else { none },
+    lines: entry,
+    needed,
+    covered: Amount.units(held),
+    purchases,
+    cost,
+  }
 }
 
 pub fn cost_of(purchases: [Purchase]) -> Cost? {

@@ -85,6 +85,14 @@ test "a refusal names the first line that can't be planned, and its own reason" 
   }
 }
 
+test "a refusal is for the first entry that can't be bought, at its first line with a quantity" {
+  catalog = [offer("T", "Trim", :m, 1, 1), offer("G", "Gold", :m, 0.0001, 10_000_000)]
+  glue = [line("Glue", :m, 0), line("Tape", :m, 1), line("glue", :m, 2), line("Glue", :m, 3)]
+  expect for_takeoff(glue, catalog) fails Unplanned { at: 2, reason: :no_product }
+  gold = [line("Gold", :m, 0), line("Tape", :m, 1), line("Gold", :m, 50), line("Gold", :m, 50)]
+  expect for_takeoff(gold, catalog) fails Unplanned { at: 2, reason: :too_costly }
+}
+
 test "the largest total is planned, and a cent more is refused" {
   catalog = [offer("G", "Gold", :m, 0.0001, 10_000_000), offer("T", "Trim", :m, 1, 0.01)]
   lines = [line("Gold", :m, 99.9999), line("Trim", :m, 100_000_000)]

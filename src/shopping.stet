@@ -95,7 +95,7 @@ fn as_sheet(materials: [Material]) -> csv.Writer {
       product = purchase.product
       cost = plan.cost_of([purchase]) else panic("one purchase costs no more than the total")
       sheet.write_row([
-        material.takeoff.material,
+        material.material,
         product.sku,
         product.name,
         product.unit.name,

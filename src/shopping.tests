@@ -5,7 +5,7 @@ import ./measure { Money }
 import ./model
 import ./scenes {
   add_estimator, foreign_names, import_catalog, import_foreign_catalog, import_sample_catalog,
-  job_body, line, test_keys, with_server,
+  job_body, line, line_in, test_keys, with_server,
 }
 
 with scenarios
@@ -45,6 +45,37 @@ test "a takeoff becomes the cheapest packs that cover it" {
     expect summary(list, 2) == "1 S-1000, 4 S-100, needed 1334.0000, covered 1400.0000, cost 46.00"
     expect list.json_at("total") == "228.70"
     expect ann.get(add_job(ann, [])).json_at("total") == "0.00"
+  })
+}
+
+fn house() -> List<Text> {
+  [
+    line_in("Kitchen", "Board", "m2", "10.0000", "1/10"),
+    line_in("Hall", "Trim", "m", "6.0000", "0/1"),
+    line_in("Hall", "board", "m2", "12.0000", "3/20"),
+    line_in("kitchen", "Trim", "m", "4.0000", "1/5"),
+    line("Screws", "piece", "150.0000", "0/1"),
+  ]
+}
+
+test "a material's lines are bought together, whatever their rooms" {
+  with_server(() => {
+    import_sample_catalog()
+    ann = add_estimator("ann")
+    path = add_job(ann, house())
+    list = ann.get(path)
+    expect list.int_at("materials.size") == 3 and list.json_at("total") == "118.20"
+    expect summary(list, 0) == "1 B-10, needed 24.8000, covered 28.8000, cost 85.00"
+    expect summary(list, 1) == "3 T-36, needed 10.8000, covered 10.8000, cost 25.20"
+    expect summary(list, 2) == "2 S-100, needed 150.0000, covered 200.0000, cost 8.00"
+    expect list.text_at("materials.0.material") == "Board"
+    expect list.text_at("materials.0.unit") == "m2"
+    expect list.body.count(`"takeoff"`) == 1 and list.json_at("materials.2.takeoff") == house()[4]
+    expect ann.get("{path}.csv").body.lines()[1..] == [
+      "Board,B-10,Plasterboard bundle,m2,28.8,1,85.00,85.00",
+      "Trim,T-36,Trim 3.6 m,m,3.6,3,8.40,25.20",
+      "Screws,S-100,Screws (bag),piece,100,2,4.00,8.00",
+    ]
   })
 }
 

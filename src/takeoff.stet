@@ -5,7 +5,7 @@ import sql { Row }
 import unicode
 import ./measure { Quantity, Unit }
 import ./product { Name, material_key }
-import ./wants
+import ./wants { Sum }
 import ./waste { Waste }
 
 pub data Line { room: Name? = none, material: Name, unit: Unit, quantity: Quantity, waste: Waste }
@@ -14,36 +14,90 @@ pub Line is Row
 
 pub type Takeoff = List<Line> where it.size <= 1_000, "can't have over 1,000 lines"
 
-spec fn Line.repeats(self, earlier: Line) -> Bool {
-  @unit == earlier.unit and unicode.name_key(@material) == unicode.name_key(earlier.material)
+// ## Entries and rooms
+
+// The claims use these two and the code uses the keys, so that one slip can't change both.
+pub spec fn Line.is_bought_with(self, other: Line) -> Bool {
+  @unit == other.unit and unicode.name_key(@material) == unicode.name_key(other.material)
 }
 
-// No line has an earlier one's material and unit, or needs more than the largest quantity.
+pub spec fn is_same_room(one: Name?, other: Name?) -> Bool {
+  if one is some(a) and other is some(b) {
+    unicode.name_key(a) == unicode.name_key(b)
+  } else {
+    one is none and other is none
+  }
+}
+
+pub type EntryKey = (Text, Unit)
+
+pub fn Line.entry_key(self) -> EntryKey { (material_key(@material), @unit) }
+
+// Rooms match as materials do.
+pub fn Line.room_key(self) -> Text? { material_key(try @room) }
+
+// Those of the lines that have this one's material and unit.
+pub spec fn entry_of(line: Line, lines: [Line]) -> [Line] {
+  lines.filter(other => other.is_bought_with(line))
+}
+
+// The lines whose material and unit no earlier line has.
+pub spec fn first_lines(lines: [Line]) -> [Line] {
+  last = lines.last() else return []
+  earlier = lines[..lines.size - 1]
+  if earlier.any(line => line.is_bought_with(last)) {
+    first_lines(earlier)
+  } else {
+    first_lines(earlier) + [last]
+  }
+}
+
+// Returns the lines of each material and unit, in the order of their first lines.
+pub fn entries(lines: [Line]) -> List<List<Line>> {
+  spec firsts = first_lines(lines)
+  claim result.size == firsts.size
+  claim every at in 0..result.size { result[at] == entry_of(firsts[at], lines) }
+
+  lines.group_by(line => line.entry_key()).values()
+}
+
+// ## Checking a takeoff
+
+spec fn Line.repeats(self, earlier: Line) -> Bool {
+  @is_bought_with(earlier) and is_same_room(@room, earlier.room)
+}
+
+// No line has an earlier one's room, material and unit, or takes its entry over the limit.
 pub spec fn is_valid(takeoff: [Line]) -> Bool {
   every at in 0..takeoff.size {
-    wants.is_within_limit([takeoff[at]])
+    wants.is_within_limit(entry_of(takeoff[at], takeoff[..at + 1]))
       and every earlier in 0..at { not takeoff[at].repeats(takeoff[earlier]) }
   }
 }
 
-// Fails with a 400 that names the first line that couldn't be planned from any catalog.
+// Fails with a 400 that names the first line that's repeated or makes a sum too large.
 pub fn validate(takeoff: [Line]) {
   claim succeeds == is_valid(takeoff)
 
-  var seen = Set<(Text, Unit)>()
+  var seen = Set<(Text?, EntryKey)>(), sums = Map<EntryKey, Sum>()
   for at, line in takeoff {
-    // Two lines would be rounded up apart, and between them could have a pack to spare.
-    if not seen.add((material_key(line.material), line.unit)) {
+    key = line.entry_key()
+    if not seen.add((line.room_key(), key)) {
       fail about_line(
         at,
-        error.bad_request("an earlier line has this material and unit", code: "repeated_material"),
+        error.bad_request(
+          "an earlier line has this room, material and unit",
+          code: "repeated_material",
+        ),
       )
     }
 
-    if wants.quantity_needed([line], line.unit) is none {
+    edit sum = sums.get_or_insert(key, Sum.zero())
+    sum = sum.plus(line)
+    if sum.rounded_up(line.unit) is none {
       fail about_line(
         at,
-        error.bad_request("with its waste, the quantity is too large", code: "too_large"),
+        error.bad_request("with waste, this material adds up to too much", code: "too_large"),
       )
     }
   }

@@ -9,10 +9,9 @@ proof fn covers_whole_steps(purchases: [Purchase], unit: Unit) {
 }
 
 // Packs hold whole steps, so any that hold the exact fraction also hold the quantity needed.
-proof fn covers_needed(rival: [Purchase], line: Line, products: [Product], needed: Quantity) {
-  require would_do(rival, line, products), needed.units % line.unit.step.units == 0
-  require not is_enough(needed.units - line.unit.step.units, [line])
+proof fn covers_needed(rival: [Purchase], entry: [Line], products: [Product], needed: Quantity) {
+  require would_do(rival, entry, products), is_needed(needed, entry, entry[0].unit)
   claim covered(rival) >= needed.units
 
-  covers_whole_steps(rival, line.unit)
+  covers_whole_steps(rival, entry[0].unit)
 }
