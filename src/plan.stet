@@ -1,10 +1,12 @@
 // Turns a takeoff into what to buy, and prices it.
+import format { Flat }
 import json { Json }
 import ./measure { Amount, Cost, Money, Quantity, Unit }
 import ./packs { Purchase, are_from, covered, has_many_mixes, has_no_spare, is_sold, price_of }
 import ./product { Name, Product, material_key }
-import ./takeoff { Line, entry_of, first_lines }
-import ./wants { is_enough, is_needed }
+import ./shares { are_fair, favor_largest_losses }
+import ./takeoff { Line, PricedLine, entry_of, first_lines }
+import ./wants { exact_weights, is_enough, is_needed }
 
 part proofs/plan
 
@@ -14,7 +16,7 @@ pub data Material {
   material: Name,
   unit: Unit,
   takeoff: Line?,
-  lines: List<Line>,
+  lines: List<PricedLine>,
   needed: Quantity,
   covered: Amount,
   purchases: List<Purchase>,
@@ -43,13 +45,21 @@ spec fn costs_at_least(entry: [Line], products: [Product], cents: Int) -> Bool {
   }
 }
 
+// These are the entry's lines, and each has its share of the cost.
+spec fn share_cost(priced: [PricedLine], entry: [Line], cost: Cost) -> Bool {
+  costs = priced.map(each => each.cost)
+  priced.map(each => each.line.value) == entry
+    and are_fair(costs, cost, exact_weights(entry))
+    and favor_largest_losses(costs, cost, exact_weights(entry))
+}
+
 // All that an estimator is promised about an entry.
 spec fn is_right(material: Material, entry: [Line], products: [Product]) -> Bool {
   entry.size >= 1
     and material.material == entry[0].material
     and material.unit == entry[0].unit
     and material.takeoff == (if entry.size == 1 { some(entry[0]) } else { none })
-    and material.lines == entry
+    and share_cost(material.lines, entry, material.cost)
     and is_needed(material.needed, entry, material.unit)
     and material.covered.units == covered(material.purchases)
     and material.covered >= material.needed
@@ -169,12 +179,19 @@ fn for_entry(entry: [Line], products: [Product]) -> Material {
     material: first.material,
     unit: first.unit,
     takeoff: if entry.size == 1 { first } else { none },
-    lines: entry,
+    lines: price_lines(entry, cost),
     needed,
     covered: Amount.units(held),
     purchases,
     cost,
   }
+}
+
+fn price_lines(entry: [Line], cost: Cost) -> List<PricedLine> {
+  claim share_cost(result, entry, cost)
+
+  costs = shares.split(cost, wants.weights(entry))
+  List.filled_by(entry.size, at => PricedLine { line: Flat(entry[at]), cost: costs[at] })
 }
 
 pub fn cost_of(purchases: [Purchase]) -> Cost? {

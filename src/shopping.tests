@@ -79,6 +79,56 @@ test "a material's lines are bought together, whatever their rooms" {
   })
 }
 
+// The cost of each of an entry's lines, with spaces between them.
+fn line_costs(reply: Reply, at: Int) -> Text {
+  lines = "materials.{at}.lines"
+  List.filled_by(reply.int_at("{lines}.size"), i => reply.json_at("{lines}.{i}.cost")).join(" ")
+}
+
+test "an entry has its lines as the job shows them, each with its share of the cost" {
+  with_server(() => {
+    import_sample_catalog()
+    ann = add_estimator("ann")
+    list = ann.get(add_job(ann, house()))
+    priced = List.filled_by(5, at => {
+      house()[at].replace("}", ",\"cost\":{["37.70", "14.00", "47.30", "11.20", "8.00"][at]}}")
+    })
+
+    expect list.json_at("materials.0.lines") == "[{priced[0]},{priced[2]}]"
+    expect list.json_at("materials.1.lines") == "[{priced[1]},{priced[3]}]"
+    expect list.json_at("materials.2.lines") == "[{priced[4]}]"
+  })
+}
+
+test "three thirds make a whole, and the first room gets the odd cent" {
+  with_server(() => {
+    import_sample_catalog()
+    ann = add_estimator("ann")
+    lines = ["A", "B", "C"].map(room => line_in(room, "Screws", "piece", "25", "1/3"))
+    list = ann.get(add_job(ann, lines))
+    expect summary(list, 0) == "1 S-100, needed 100.0000, covered 100.0000, cost 4.00"
+    expect line_costs(list, 0) == "1.34 1.33 1.33"
+  })
+}
+
+test "wastes over large primes add up exactly" {
+  with_server(() => {
+    import_sample_catalog()
+    ann = add_estimator("ann")
+    primes = [999_999_937, 999_999_929, 999_999_893, 999_999_883, 999_999_797]
+    wastes = primes.map(d => "1/{d}") + primes.map(d => "{d - 1}/{d}")
+    var lines = List.filled_by(10, at => line_in("Room {at}", "Screws", "piece", "1", wastes[at]))
+    lines.push(line_in("Room 10", "Screws", "piece", "85", "0"))
+    list = ann.get(add_job(ann, lines))
+    expect summary(list, 0) == "1 S-100, needed 100.0000, covered 100.0000, cost 4.00"
+    expect line_costs(list, 0) == "{"0.04 ".repeat(5)}{"0.08 ".repeat(5)}3.40"
+
+    lines[0] = line_in("Room 0", "Screws", "piece", "1", "2/999999937")
+    expect summary(ann.get(add_job(ann, lines)), 0)
+      == "2 S-100, needed 101.0000, covered 200.0000, cost 8.00"
+  })
+}
+
 test "a saved job costs what a plain search says, from an imported catalog at real sizes" {
   with_server(() => {
     ann = add_estimator("ann")

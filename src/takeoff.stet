@@ -1,9 +1,10 @@
 // A takeoff, which says how much of each material a job has.
 import error
+import format { Flat }
 import json { Json }
 import sql { Row }
 import unicode
-import ./measure { Quantity, Unit }
+import ./measure { Cost, Quantity, Unit }
 import ./product { Name, material_key }
 import ./wants { Sum }
 import ./waste { Waste }
@@ -13,6 +14,10 @@ pub Line is Json
 pub Line is Row
 
 pub type Takeoff = List<Line> where it.size <= 1_000, "can't have over 1,000 lines"
+
+// A line, and its share of its entry's cost.
+pub data PricedLine { line: Flat<Line>, cost: Cost }
+pub PricedLine is Json
 
 // ## Entries and rooms
 

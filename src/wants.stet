@@ -76,3 +76,22 @@ pub fn quantity_needed(lines: [Line], unit: Unit) -> Quantity? {
 
   sum_of(lines).rounded_up(unit)
 }
+
+// What each line wants, over one denominator.
+pub spec fn exact_weights(lines: [Line]) -> [Int] {
+  lines.map(line => wanted_by(line, common_denominator(lines)))
+}
+
+// Returns whole numbers in proportion to what the lines want, before any rounding.
+pub fn weights(lines: [Line]) -> List<Integer> {
+  claim result.map(weight => weight.value()) == exact_weights(lines)
+
+  parts = sum_of(lines).denominator
+  lines.map(line => {
+    others = parts.div_rem_floor(Integer.from_int(line.waste.denominator))
+      else panic("a waste factor's denominator isn't 0")
+    others.quotient
+      .mul_int(line.quantity.units)
+      .mul_int(line.waste.denominator + line.waste.numerator)
+  })
+}
