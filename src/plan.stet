@@ -4,8 +4,9 @@ import json { Json }
 import ./measure { Amount, Cost, Money, Quantity, Unit }
 import ./packs { Purchase, are_from, covered, has_many_mixes, has_no_spare, is_sold, price_of }
 import ./product { Name, Product, material_key }
+import ./rooms { Room, are_rooms_of }
 import ./shares { are_fair, favor_largest_losses }
-import ./takeoff { Line, PricedLine, entry_of, first_lines }
+import ./takeoff { EntryKey, Line, PricedLine, entry_of, first_lines }
 import ./wants { exact_weights, is_enough, is_needed }
 
 part proofs/plan
@@ -25,7 +26,8 @@ pub data Material {
 
 pub Material is Json
 
-pub data Plan { materials: List<Material>, total: Cost }
+// `lines` has the lines of all the entries, in the takeoff's order.
+pub data Plan { materials: List<Material>, lines: List<PricedLine>, rooms: List<Room>, total: Cost }
 
 pub type Reason = no_product | too_many_mixes | too_costly
 pub data Unplanned { at: Size, reason: Reason }
@@ -104,6 +106,11 @@ pub fn for_takeoff(lines: [Line], products: [Product]) -> Plan {
   }
 
   claim if succeeds { result.total.units == total_of(result.materials) }
+  claim if succeeds { are_priced_by(result.lines, lines, result.materials) }
+  claim if succeeds { are_rooms_of(result.rooms, result.lines) }
+  claim if succeeds {
+    result.rooms.sum(each => each.cost.units) == result.total.units
+  }
 
   // The reason is true of an entry, and all the entries before that could be bought. The line is
   // its first that has a quantity.
@@ -130,7 +137,32 @@ pub fn for_takeoff(lines: [Line], products: [Product]) -> Plan {
     materials.push(material)
   }
 
-  Plan { materials, total }
+  priced = in_takeoff_order(lines, materials)
+  Plan { materials, lines: priced, rooms: rooms.add_up(priced), total }
+}
+
+// These are the takeoff's lines in order, each at the cost that it has in its entry.
+spec fn are_priced_by(priced: [PricedLine], lines: [Line], materials: [Material]) -> Bool {
+  firsts = first_lines(lines)
+  priced.map(each => each.line.value) == lines
+    and materials.size == firsts.size
+    and every at in 0..materials.size {
+      materials[at].lines == priced.filter(each => each.line.value.is_bought_with(firsts[at]))
+    }
+}
+
+fn in_takeoff_order(lines: [Line], materials: [Material]) -> List<PricedLine> {
+  by_entry =
+    materials.flat_map(material => material.lines).group_by(each => each.line.value.entry_key())
+  var priced = List<PricedLine>(), taken = Map<EntryKey, Int>()
+  for line in lines {
+    key = line.entry_key()
+    entry = by_entry.get(key) else panic("every line is in an entry")
+    priced.push(entry[taken.get(key) else 0])
+    taken.increment(key)
+  }
+
+  priced
 }
 
 spec fn is_first_with_quantity(at: Int, first: Line, lines: [Line]) -> Bool {

@@ -12,6 +12,7 @@ import ./jobs
 import ./measure { Cost }
 import ./plan { Material, Plan, Reason }
 import ./product { Product, material_key }
+import ./rooms { Room }
 import ./takeoff
 
 pub fn add_routes(edit router: http.Router<Text>) {
@@ -25,6 +26,7 @@ data ShoppingList is Json {
   job: Text,
   catalog_version: Text,
   materials: List<Material>,
+  rooms: List<Room>,
   total: Cost,
 }
 
@@ -41,7 +43,9 @@ fn shopping_list(caller: SignedIn<Text>, request: http.Request, id: Int) -> Shop
 
   claim if succeeds {
     any plan.for_takeoff(_, _) returned made {
-      made.materials == result.materials and made.total == result.total
+      made.materials == result.materials
+        and made.rooms == result.rooms
+        and made.total == result.total
     }
   }
 
@@ -54,13 +58,13 @@ fn shopping_list(caller: SignedIn<Text>, request: http.Request, id: Int) -> Shop
     (job, catalog.current_version(edit tx), products)
   })
 
-  Plan { materials, total } = request.compute(() => {
+  Plan { materials, rooms, total, .. } = request.compute(() => {
     plan.for_takeoff(job.takeoff, products) catch unplanned {
       fail takeoff.about_line(unplanned.at, refusal(unplanned.reason))
     }
   })
 
-  ShoppingList { job: job.name, catalog_version, materials, total }
+  ShoppingList { job: job.name, catalog_version, materials, rooms, total }
 }
 
 fn refusal(reason: Reason) -> error.Error {

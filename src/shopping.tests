@@ -100,6 +100,50 @@ test "an entry has its lines as the job shows them, each with its share of the c
   })
 }
 
+test "rooms are added up in order of first appearance, and spelled as they first were" {
+  with_server(() => {
+    import_sample_catalog()
+    ann = add_estimator("ann")
+    expect ann.get(add_job(ann, house())).json_at("rooms")
+      == `[{"room":"Kitchen","cost":48.90},{"room":"Hall","cost":61.30},{"room":null,"cost":8.00}]`
+    expect ann.get(add_job(ann, [])).json_at("rooms") == "[]"
+
+    // The first entry has the last room, and the second spelling of another.
+    lines = [
+      line("Screws", "piece", "100", "0"),
+      line_in("hall", "Trim", "m", "2.4", "0"),
+      line_in("Loft", "Screws", "piece", "100", "0"),
+      line_in("HALL", "Screws", "piece", "100", "0"),
+    ]
+    expect ann.get(add_job(ann, lines)).json_at("rooms")
+      == `[{"room":null,"cost":4.00},{"room":"hall","cost":10.00},{"room":"Loft","cost":4.00}]`
+  })
+}
+
+fn with_glue(quantity: Str) -> List<Text> {
+  [
+    line_in("Hall", "Glue", "piece", "0", "0"),
+    line_in("Hall", "Board", "m2", "1", "0"),
+    line_in("Loft", "Glue", "piece", quantity, "0"),
+  ]
+}
+
+test "a material that isn't sold is refused at its first line with a quantity, if it has one" {
+  with_server(() => {
+    import_sample_catalog()
+    ann = add_estimator("ann")
+    refusal = ann.get(add_job(ann, with_glue("2")))
+    expect refusal.status() == 422 and refusal.text_at("code") == "no_product"
+    expect refusal.text_at("field") == "takeoff[2]"
+
+    list = ann.get(add_job(ann, with_glue("0")))
+    expect summary(list, 0) == "needed 0.0000, covered 0.0000, cost 0.00"
+    expect line_costs(list, 0) == "0.00 0.00"
+    expect summary(list, 1) == "1 B-1, needed 1.0000, covered 2.8800, cost 9.50"
+    expect list.json_at("rooms") == `[{"room":"Hall","cost":9.50},{"room":"Loft","cost":0.00}]`
+  })
+}
+
 test "three thirds make a whole, and the first room gets the odd cent" {
   with_server(() => {
     import_sample_catalog()
