@@ -2,8 +2,8 @@ import server/access_test { Customer }
 import server/scenarios { anonymous }
 import server/two_worlds
 import ./scenes {
-  add_account, add_estimator, admin, import_sample_catalog, job_body, line, test_keys, with_server,
-  with_token,
+  add_account, add_estimator, admin, import_sample_catalog, job_body, line, line_in, test_keys,
+  with_server, with_token,
 }
 
 with scenarios
@@ -47,7 +47,7 @@ fn set_up_estimator(name: Str) -> Customer {
   import_sample_catalog()
   estimator = add_estimator(name)
   for room in ["loft", "shed"] {
-    body = job_body("{name}'s {room}", [line("Trim", "m", "18", "1/10")])
+    body = job_body("{name}'s {room}", [line_in("{name}'s stairs", "Trim", "m", "18", "1/10")])
     _ = estimator.put("/jobs/{estimator.post("/jobs", body).int_at("id")}", body)
   }
 
@@ -66,7 +66,9 @@ test "each route keeps estimators apart" {
   ])
 }
 
-fn loft() -> Text { job_body("Loft", [line("Trim", "m", "18", "1/10")]) }
+fn loft() -> Text {
+  job_body("Loft", [line_in("Eaves", "Trim", "m", "18", "1/10")])
+}
 
 test "neither another estimator nor staff can tell what's in a job" {
   set_time_limit(5m)

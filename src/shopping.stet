@@ -13,22 +13,26 @@ import ./measure { Cost }
 import ./plan { Material, Plan, Reason }
 import ./product { Product, material_key }
 import ./rooms { Room }
-import ./takeoff
+import ./takeoff { PricedLine }
 
 pub fn add_routes(edit router: http.Router<Text>) {
   router.with(http.Options { cpu: 30s, memory: 1 << 30, time_limit: 1m }, group => {
     group.read("GET /jobs/:id/shopping-list", shopping_list)
     group.read("GET /jobs/:id/shopping-list.csv", download)
+    group.read("GET /jobs/:id/rooms.csv", download_rooms)
   })
 }
 
-data ShoppingList is Json {
+data ShoppingList {
   job: Text,
   catalog_version: Text,
   materials: List<Material>,
+  lines: List<PricedLine> = [],
   rooms: List<Room>,
   total: Cost,
 }
+
+ShoppingList is Json { skip lines }  // Only rooms.csv needs them in the takeoff's order.
 
 fn shopping_list(caller: SignedIn<Text>, request: http.Request, id: Int) -> ShoppingList {
   // Everything is read in one snapshot, so an import can't change the prices partway through.
@@ -36,14 +40,15 @@ fn shopping_list(caller: SignedIn<Text>, request: http.Request, id: Int) -> Shop
   claim never uses Db except [db.snapshot, Tx.one, Tx.all, Tx.find]
 
   // The list is the plan for this job and all the products that the query found.
-  claim before plan.for_takeoff(lines, products) {
-    (any jobs.find_job(_, _, asked) returned job { asked == id and job.takeoff == lines })
+  claim before plan.for_takeoff(planned, products) {
+    (any jobs.find_job(_, _, asked) returned job { asked == id and job.takeoff == planned })
       and any Tx.all<Product>(_, _) returned found { found == products }
   }
 
   claim if succeeds {
     any plan.for_takeoff(_, _) returned made {
       made.materials == result.materials
+        and made.lines == result.lines
         and made.rooms == result.rooms
         and made.total == result.total
     }
@@ -58,13 +63,13 @@ fn shopping_list(caller: SignedIn<Text>, request: http.Request, id: Int) -> Shop
     (job, catalog.current_version(edit tx), products)
   })
 
-  Plan { materials, rooms, total, .. } = request.compute(() => {
+  Plan { materials, lines, rooms, total } = request.compute(() => {
     plan.for_takeoff(job.takeoff, products) catch unplanned {
       fail takeoff.about_line(unplanned.at, refusal(unplanned.reason))
     }
   })
 
-  ShoppingList { job: job.name, catalog_version, materials, rooms, total }
+  ShoppingList { job: job.name, catalog_version, materials, lines, rooms, total }
 }
 
 fn refusal(reason: Reason) -> error.Error {
@@ -125,4 +130,29 @@ fn reads_as_date(sku: Str) -> Bool {
   letters.size >= 3
     and months.any(month => month.bytes.starts_with(letters))
     and sku.bytes.any(byte => byte.is_digit())
+}
+
+fn download_rooms(caller: SignedIn<Text>, request: http.Request, id: Int) -> http.Response {
+  list = shopping_list(caller, request, id)
+  sheets.download("rooms-{id}.csv", as_rooms_sheet(list.lines))
+}
+
+// One row for each line, and none for the total.
+fn as_rooms_sheet(lines: [PricedLine]) -> csv.Writer {
+  // A waste factor is :words, or a spreadsheet would take 1/10 for a date.
+  var sheet = csv.Writer.for_people(',', columns: [:words, :words, :general, :general, :words])
+  sheet.write_row(["room", "material", "unit", "quantity", "waste", "cost"])
+  for priced in lines {
+    line = priced.line.value
+    sheet.write_row([
+      line.room else "",
+      line.material,
+      line.unit.name,
+      line.quantity.text().without_trailing_zeros(),
+      "{line.waste}",
+      "{priced.cost}",
+    ])
+  }
+
+  sheet
 }

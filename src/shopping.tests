@@ -4,8 +4,8 @@ import server/scenarios { Reply, TestClient }
 import ./measure { Money }
 import ./model
 import ./scenes {
-  add_estimator, foreign_names, import_catalog, import_foreign_catalog, import_sample_catalog,
-  job_body, line, line_in, test_keys, with_server,
+  add_estimator, admin, foreign_names, import_catalog, import_foreign_catalog,
+  import_sample_catalog, job_body, line, line_in, test_keys, with_server,
 }
 
 with scenarios
@@ -290,6 +290,60 @@ test "a spreadsheet can't run a supplier's text as a formula, or drop a SKU's ze
     ann = add_estimator("ann")
     reply = ann.get("{add_job(ann, [line("Trim", "m", "1", "0")])}.csv")
     expect csv.rows(reply.body, ',')[1][..3] == ["Trim", "'007", "'=1+1"]
+  })
+}
+
+fn rooms_csv(list_path: Str) -> Text { list_path.replace("shopping-list", "rooms.csv") }
+
+// Each row's cells, without any quotes.
+fn sheet_rows(reply: Reply) -> List<Text> { csv.rows(reply.body, ',').map(row => row.join(",")) }
+
+test "each line's cost downloads as CSV, in the takeoff's order, for the job's owner alone" {
+  with_server(() => {
+    import_sample_catalog()
+    ann = add_estimator("ann")
+    path = rooms_csv(add_job(ann, house()))
+    reply = ann.get(path)
+    expect reply.header("content-type") == sheets.content_type
+    expect reply.header("content-disposition").contains("rooms-1.csv")
+    expect sheet_rows(reply) == [
+      "room,material,unit,quantity,waste,cost",
+      "Kitchen,Board,m2,10,'1/10,37.70",
+      "Hall,Trim,m,6,'0/1,14.00",
+      "Hall,board,m2,12,'3/20,47.30",
+      "kitchen,Trim,m,4,'1/5,11.20",
+      ",Screws,piece,150,'0/1,8.00",
+    ]
+    expect [add_estimator("bo"), admin()].all(other => other.get(path).status() == 404)
+    expect sheet_rows(ann.get(rooms_csv(add_job(ann, [])))) == sheet_rows(reply)[..1]
+  })
+}
+
+test "rooms.csv is refused as the shopping list is" {
+  with_server(() => {
+    import_sample_catalog()
+    ann = add_estimator("ann")
+    path = add_job(ann, with_glue("2"))
+    refusal = ann.get(rooms_csv(path))
+    expect refusal.status() == 422 and refusal.text_at("code") == "no_product"
+    expect refusal.text_at("field") == "takeoff[2]"
+    expect sheet_rows(ann.get(rooms_csv(add_job(ann, with_glue("0")))))[1..]
+      == ["Hall,Glue,piece,0,'0/1,0.00", "Hall,Board,m2,1,'0/1,9.50", "Loft,Glue,piece,0,'0/1,0.00"]
+  })
+}
+
+test "a spreadsheet can't run a room or a material as a formula, or change it as a number" {
+  with_server(() => {
+    _ = import_catalog(["A,a,=1+1,m,1,1", "B,b,007,m,1,1"])
+    ann = add_estimator("ann")
+    lines = [
+      line_in("1.10", "=1+1", "m", "0.25", "999999936/999999937"),
+      line_in(`@A1, "top"`, "007", "m", "100", "0"),
+    ]
+    expect csv.rows(ann.get(rooms_csv(add_job(ann, lines))).body, ',')[1..] == [
+      ["'1.10", "'=1+1", "m", "0.25", "'999999936/999999937", "1.00"],
+      [`'@A1, "top"`, "'007", "m", "100", "'0/1", "100.00"],
+    ]
   })
 }
 
