@@ -18,7 +18,8 @@ pub fn add_routes(edit router: http.Router<Text>) {
   router.change("DELETE /jobs/:id", delete_job)
 
   // This fits 1,000 lines with the longest names, even if JSON escapes each character in 12 bytes.
-  router.with(http.Options { max_body: 5 << 20 }, group => {
+  // Matching that many names can take longer than the usual 250 ms.
+  router.with(http.Options { max_body: 5 << 20, cpu: 2s }, group => {
     group.change("POST /jobs", add_job)
     group.change("PUT /jobs/:id", replace_job)
   })
