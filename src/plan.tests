@@ -30,6 +30,36 @@ test "each line of a job at real sizes costs what a plain search says" {
   expect plan.materials.map(material => material.cost.units) == example.cents
 }
 
+test "splitting lines between rooms and shuffling them buys the same packs" {
+  seed = u64(each(0..20))
+  var rng = random.new(seed), split = List<Line>()
+  example = model.example(seed)
+  for whole in example.takeoff {
+    var left = whole.quantity.units
+    for room in ["Hall", "Loft", "Shed"] {
+      units = rng.below(left + 1)
+      split.push(Line { ..whole, room: copy room, quantity: Amount.units(units) })
+      left -= units
+    }
+
+    split.push(Line {
+      ..whole,
+      material: whole.material.upper_ascii(),
+      quantity: Amount.units(left),
+    })
+  }
+
+  rng.shuffle(edit split)
+  (before, after) =
+    (for_takeoff(example.takeoff, example.catalog), for_takeoff(split, example.catalog))
+  expect after.materials.size == before.materials.size
+  for material in before.materials {
+    expect after.materials.any(other => other.purchases == material.purchases)
+  }
+
+  expect after.rooms.size == 4 and after.rooms.sum(room => room.cost.units) == example.cents.sum()
+}
+
 test "sheets that are sold by the square meter, and by the pallet at 5% off, are planned" {
   var sheets = List<Product>()
   for width in [60, 90, 120, 122] {

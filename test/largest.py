@@ -2,48 +2,14 @@
 """Runs two copies of the server on one database, with the largest catalog and the largest job.
 
 The shopping list is checked with Python's own fractions, and a plain search for the lowest price."""
-import csv, gzip, io, json, math, os, random, subprocess, time
-import urllib.error, urllib.parse, urllib.request
+import csv, gzip, io, random, urllib.parse
 from collections import defaultdict
 from concurrent.futures import ThreadPoolExecutor
 from fractions import Fraction
+from service import FIRST, SECOND, UNITS, add_job, call, check_material, import_catalog, read_json, two_servers
 
-TOKEN = "the-admin-token-for-this-script"
-PORTS = [int(os.environ["PORT"]), int(os.environ["PORT"]) + 1]
-FIRST, SECOND = [f"http://127.0.0.1:{port}" for port in PORTS]
-UNITS = ["m2", "m", "piece"]
 PRODUCTS, MATERIALS = 200_000, 1_000
 rng = random.Random(1)
-
-
-def call(method, url, body=None, headers={}):
-    request = urllib.request.Request(
-        url, body, {"authorization": f"Bearer {TOKEN}", **headers}, method=method)
-    began = time.monotonic()
-    try:
-        reply = urllib.request.urlopen(request, timeout=300)
-    except urllib.error.HTTPError as refusal:
-        reply = refusal
-    content = reply.read()
-    print(method, url[:70], reply.status, f"{len(content)} bytes, {time.monotonic() - began:.3f} s")
-    return reply.status, content
-
-
-def read_json(reply, expected=200):
-    status, content = reply
-    assert status == expected, (status, content[:500])
-    return json.loads(content, parse_float=Fraction)
-
-
-def wait_until_ready(url):
-    for _ in range(600):
-        try:
-            if call("GET", f"{url}/healthz")[0] == 200:
-                return
-        except OSError:
-            pass
-        time.sleep(0.1)
-    raise AssertionError("the server didn't start")
 
 
 def product_row(number):
@@ -57,20 +23,10 @@ def product_row(number):
     return f"P{number},{name},Material {material},{unit},{size:.4f},{price:.2f}"
 
 
-def import_catalog(url, rows):
-    file = "\n".join(["sku,name,material,unit,pack_size,price", *rows]).encode()
-    return call("PUT", f"{url}/catalog", file, {"content-type": "text/csv"})
-
-
 def fetch_gzipped(url):
     status, content = call("GET", f"{url}/catalog", headers={"accept-encoding": "gzip"})
     assert status == 200, (status, content[:500])
     return content
-
-
-def add_job(takeoff):
-    body = json.dumps({"name": "Tower", "takeoff": takeoff}).encode()
-    return call("POST", f"{FIRST}/jobs", body, {"content-type": "application/json"})
 
 
 def check_catalog():
@@ -102,20 +58,6 @@ def lowest_price(offers, needed):
     return Fraction(len(most) - 1, 100)
 
 
-def check_material(line, material, offers):
-    step = 1 if line["unit"] == "piece" else Fraction(1, 10_000)
-    exact = Fraction(str(line["quantity"])) * (1 + Fraction(line["waste"]))
-    needed = math.ceil(exact / step) * step
-    purchases = [(each["packs"], each["product"]) for each in material["purchases"]]
-    covered = sum(packs * product["pack_size"] for packs, product in purchases)
-    assert material["needed"] == needed <= covered == material["covered"]
-    assert material["cost"] == sum(packs * product["price"] for packs, product in purchases)
-    for _, product in purchases:
-        assert covered - product["pack_size"] < needed
-        assert (product["material"], product["unit"]) == (line["material"], line["unit"])
-        assert product in offers
-
-
 def check_job(products):
     takeoff = [
         {
@@ -133,7 +75,7 @@ def check_job(products):
     for product in products:
         offers[product["material"]].append(product)
     for line, material in zip(takeoff, plan["materials"], strict=True):
-        check_material(line, material, offers[line["material"]])
+        check_material([line], material, offers[line["material"]])
 
     # The plain search takes a step for each cent and product, so it gets a sample of the lines.
     for material in rng.sample([each for each in plan["materials"] if 20 < each["cost"] < 600], 12):
@@ -141,6 +83,7 @@ def check_job(products):
 
     sheet = csv.DictReader(io.StringIO(call("GET", f"{url}.csv")[1].decode("utf-8-sig")))
     assert sum(Fraction(row["cost"]) for row in sheet) == plan["total"]
+    assert plan["rooms"] == [{"room": None, "cost": plan["total"]}]
 
 
 def check_racing_imports():
@@ -204,19 +147,9 @@ def check_hard_material():
     assert (refusal["code"], refusal["field"]) == ("too_many_mixes", "takeoff[1]")
 
 
-servers = [
-    subprocess.Popen([os.environ["PROGRAM"]], env={**os.environ, "PORT": str(port), "ADMIN_TOKEN": TOKEN})
-    for port in PORTS
-]
-try:
-    wait_until_ready(FIRST)
-    wait_until_ready(SECOND)
+with two_servers():
     check_job(check_catalog())
     check_racing_imports()
     check_reads_during_imports()
     check_pallets()
     check_hard_material()
-finally:
-    for server in servers:
-        server.terminate()
-        server.wait()
