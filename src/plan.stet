@@ -1,12 +1,13 @@
 // Turns a takeoff into what to buy, and prices it.
 import format { Flat }
 import json { Json }
+import ./groups
 import ./measure { Amount, Cost, Money, Quantity, Unit }
 import ./packs { Purchase, are_from, covered, has_many_mixes, has_no_spare, is_sold, price_of }
 import ./product { Name, Product, material_key }
-import ./rooms { Room, are_rooms_of }
+import ./rooms { Room, are_rooms_of, cents_of }
 import ./shares { are_fair, favor_largest_losses }
-import ./takeoff { EntryKey, Line, PricedLine, entry_of, first_lines }
+import ./takeoff { EntryKey, Line, PricedLine, entry_of, entry_keys }
 import ./wants { exact_weights, is_enough, is_needed }
 
 part proofs/plan
@@ -75,9 +76,9 @@ spec fn total_of(materials: [Material]) -> Int { materials.sum(material => mater
 
 // These are right for the takeoff's first entries, in order.
 spec fn are_right(materials: [Material], lines: [Line], products: [Product]) -> Bool {
-  firsts = first_lines(lines)
-  materials.size <= firsts.size and every at in 0..materials.size {
-    is_right(materials[at], entry_of(firsts[at], lines), products)
+  keys = entry_keys(lines)
+  materials.size <= keys.size and every at in 0..materials.size {
+    is_right(materials[at], entry_of(keys[at], lines), products)
   }
 }
 
@@ -98,11 +99,28 @@ spec fn Reason.holds(self, entry: [Line], products: [Product], spent: Int) -> Bo
   }
 }
 
+// The first entries could be bought as `earlier`, and the reason is true of the next. `at` is that
+// one's first line that has a quantity.
+spec fn is_refused_after(
+  earlier: [Material],
+  at: Int,
+  reason: Reason,
+  lines: [Line],
+  products: [Product],
+) -> Bool {
+  keys = entry_keys(lines)
+  earlier.size < keys.size
+    and are_right(earlier, lines, products)
+    and total_of(earlier) < too_many_cents
+    and reason.holds(entry_of(keys[earlier.size], lines), products, total_of(earlier))
+    and is_first_with_quantity(at, keys[earlier.size], lines)
+}
+
 // Plans every entry of a valid takeoff, or fails with the first that it can't.
 pub fn for_takeoff(lines: [Line], products: [Product]) -> Plan {
-  spec firsts = first_lines(lines)
+  spec keys = entry_keys(lines)
   claim if succeeds {
-    result.materials.size == firsts.size and are_right(result.materials, lines, products)
+    result.materials.size == keys.size and are_right(result.materials, lines, products)
   }
 
   claim if succeeds { result.total.units == total_of(result.materials) }
@@ -112,71 +130,109 @@ pub fn for_takeoff(lines: [Line], products: [Product]) -> Plan {
     result.rooms.sum(each => each.cost.units) == result.total.units
   }
 
-  // The reason is true of an entry, and all the entries before that could be bought. The line is
-  // its first that has a quantity.
   claim if fails Unplanned { at, reason } {
-    any earlier: List<Material> {
-      earlier.size < firsts.size
-        and are_right(earlier, lines, products)
-        and total_of(earlier) < too_many_cents
-        and reason.holds(entry_of(firsts[earlier.size], lines), products, total_of(earlier))
-        and is_first_with_quantity(at, firsts[earlier.size], lines)
-    }
+    any earlier: List<Material> { is_refused_after(earlier, at, reason, lines, products) }
   }
 
   by_material = products.group_by(product => material_key(product.material))
   var materials = List<Material>(), total: Cost = 0
-  for entry in takeoff.entries(lines) {
-    offers: [Product] = by_material.get(material_key(entry[0].material)) else []
-    material = for_entry(entry, offers) catch reason {
-      fail Unplanned { at: first_with_quantity(entry[0], lines), reason }
+  entries = takeoff.entries(lines)
+  for at, entry in entries {
+    invariant materials.size == at and are_right(materials, lines, products)
+    invariant total.units == total_of(materials)
+
+    first = entry[0]
+    prove entry == entry_of(keys[at], lines) and first.entry_key() == keys[at]
+    offers: [Product] = by_material.get(material_key(first.material)) else []
+    prove every product in offers { products.has(product) }
+    prove every product in products {
+      if product.is_for(first.material, first.unit) { offers.has(product) }
     }
 
-    total = Cost.of(total + material.cost)
-      else fail Unplanned { at: first_with_quantity(entry[0], lines), reason: :too_costly }
+    prove offers.count(product => product.is_for(first.material, first.unit))
+      == products.count(product => product.is_for(first.material, first.unit))
+    material = for_entry(entry, offers) catch reason {
+      prove reason.holds(entry, products, total_of(materials))
+      named = first_with_quantity(first.entry_key(), lines)
+      prove is_refused_after(materials, named, reason, lines, products)
+      fail Unplanned { at: named, reason }
+    }
+
+    prove is_right(material, entry, products)
+    total = Cost.of(total + material.cost) else {
+      proof is_too_costly(material, entry, products, total_of(materials))
+      named = first_with_quantity(first.entry_key(), lines)
+      prove is_refused_after(materials, named, :too_costly, lines, products)
+      fail Unplanned { at: named, reason: :too_costly }
+    }
+
     materials.push(material)
   }
 
+  proof have_the_lines(materials, lines, products)
   priced = in_takeoff_order(lines, materials)
+  proof lines_add_up(priced, lines, materials)
   Plan { materials, lines: priced, rooms: rooms.add_up(priced), total }
 }
 
 // These are the takeoff's lines in order, each at the cost that it has in its entry.
 spec fn are_priced_by(priced: [PricedLine], lines: [Line], materials: [Material]) -> Bool {
-  firsts = first_lines(lines)
+  keys = entry_keys(lines)
   priced.map(each => each.line.value) == lines
-    and materials.size == firsts.size
-    and every at in 0..materials.size {
-      materials[at].lines == priced.filter(each => each.line.value.is_bought_with(firsts[at]))
-    }
+    and materials.size == keys.size
+    and every at in 0..keys.size { materials[at].lines == priced_in(keys[at], priced) }
 }
 
+spec fn priced_in(key: EntryKey, priced: [PricedLine]) -> [PricedLine] {
+  priced.filter(each => each.line.value.entry_key() == key)
+}
+
+// Each line takes the next of its entry's priced lines.
 fn in_takeoff_order(lines: [Line], materials: [Material]) -> List<PricedLine> {
-  by_entry =
-    materials.flat_map(material => material.lines).group_by(each => each.line.value.entry_key())
-  var priced = List<PricedLine>(), taken = Map<EntryKey, Int>()
-  for line in lines {
-    key = line.entry_key()
-    entry = by_entry.get(key) else panic("every line is in an entry")
-    priced.push(entry[taken.get(key) else 0])
-    taken.increment(key)
+  proved require are_entries_of(materials, lines)
+  claim are_priced_by(result, lines, materials)
+
+  spec keys = entry_keys(lines)
+  var positions = Map<EntryKey, Int>()
+  for at, material in materials {
+    invariant every earlier in 0..at { positions.get(keys[earlier]) == earlier }
+
+    positions[material.lines[0].line.value.entry_key()] = at
+  }
+
+  var priced = List<PricedLine>(), taken = List.filled(materials.size, 0)
+  for done, line in lines {
+    invariant priced.map(each => each.line.value) == lines[..done] and taken.size == materials.size
+    invariant every i in 0..keys.size {
+      taken[i] == entry_of(keys[i], lines[..done]).size
+        and taken[i] <= materials[i].lines.size
+        and priced_in(keys[i], priced) == materials[i].lines[..taken[i]]
+    }
+
+    at = positions.get(line.entry_key()) else panic("every line is in an entry")
+    prove keys.has(line.entry_key())
+    prove 0 <= at < keys.size and keys[at] == line.entry_key()
+    proof is_next_in_entry(lines, done)
+    prove materials[at].lines.map(each => each.line.value) == entry_of(keys[at], lines)
+    prove materials[at].lines[taken[at]].line.value == line
+    priced.push(materials[at].lines[taken[at]])
+    taken[at] += 1
   }
 
   priced
 }
 
-spec fn is_first_with_quantity(at: Int, first: Line, lines: [Line]) -> Bool {
+spec fn is_first_with_quantity(at: Int, key: EntryKey, lines: [Line]) -> Bool {
   0 <= at < lines.size
-    and lines[at].is_bought_with(first)
+    and lines[at].entry_key() == key
     and lines[at].quantity > 0
-    and every line in lines[..at] { line.quantity == 0 or not line.is_bought_with(first) }
+    and every line in lines[..at] { line.quantity == 0 or line.entry_key() != key }
 }
 
-// Returns the position of the line that a refusal names, for the entry that starts with `first`.
-fn first_with_quantity(first: Line, lines: [Line]) -> Size {
-  claim is_first_with_quantity(result, first, lines)
+// Returns the position of the line that's named if this entry is refused.
+fn first_with_quantity(key: EntryKey, lines: [Line]) -> Size {
+  claim is_first_with_quantity(result, key, lines)
 
-  key = first.entry_key()
   lines.find_where(line => line.quantity > 0 and line.entry_key() == key)
     else panic("an entry that needs nothing isn't refused")
 }
@@ -192,6 +248,7 @@ fn for_entry(entry: [Line], products: [Product]) -> Material {
   first = entry[0]
   needed =
     wants.quantity_needed(entry, first.unit) else panic("a takeoff is validated before it's saved")
+  proof wants.nothing_needs_nothing(needed, entry, first.unit)
   purchases = packs.choose(products, first.material, first.unit, needed) catch refusal {
     fail match refusal {
       :no_product => Reason.no_product

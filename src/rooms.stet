@@ -1,8 +1,9 @@
 // What each room costs.
 import json { Json }
+import ./groups
 import ./measure { Cost, Money }
 import ./product { Name }
-import ./takeoff { PricedLine, is_same_room }
+import ./takeoff { PricedLine }
 
 // `room` is none for the lines that have no room.
 pub data Room { room: Name?, cost: Cost }
@@ -10,33 +11,46 @@ pub Room is Json { writes_null = true }
 
 pub spec fn cents_of(lines: [PricedLine]) -> Int { lines.sum(priced => priced.cost.units) }
 
-spec fn lines_in(room: Name?, lines: [PricedLine]) -> [PricedLine] {
-  lines.filter(priced => is_same_room(priced.line.value.room, room))
+spec fn room_keys(lines: [PricedLine]) -> [Text?] {
+  groups.distinct(lines.map(priced => priced.line.value.room_key()))
 }
 
-// Each room as it's first spelled, in order of first appearance.
-spec fn names(lines: [PricedLine]) -> [Name?] {
-  last = lines.last() else return []
-  earlier = lines[..lines.size - 1]
-  if earlier.any(priced => is_same_room(priced.line.value.room, last.line.value.room)) {
-    names(earlier)
-  } else {
-    names(earlier) + [last.line.value.room]
-  }
+spec fn lines_in(key: Text?, lines: [PricedLine]) -> [PricedLine] {
+  lines.filter(priced => priced.line.value.room_key() == key)
 }
 
-// Every room is listed once, and costs what its lines do.
+// The room is spelled as on the first of its lines, and costs what they do.
+spec fn Room.is_of(self, lines: [PricedLine]) -> Bool {
+  lines.size >= 1 and @room == lines[0].line.value.room and @cost.units == cents_of(lines)
+}
+
+// Every room is listed once, in order of first appearance.
 pub spec fn are_rooms_of(rooms: [Room], lines: [PricedLine]) -> Bool {
-  rooms.map(each => each.room) == names(lines)
-    and every each in rooms { each.cost.units == cents_of(lines_in(each.room, lines)) }
+  keys = room_keys(lines)
+  rooms.size == keys.size
+    and every at in 0..keys.size { rooms[at].is_of(lines_in(keys[at], lines)) }
 }
 
 pub fn add_up(lines: [PricedLine]) -> List<Room> {
   claim are_rooms_of(result, lines)
   claim result.sum(each => each.cost.units) == cents_of(lines)
 
-  lines.group_by(priced => priced.line.value.room_key()).values().map(group => Room {
-    room: group[0].line.value.room,
-    cost: Money.units(group.sum(priced => priced.cost.units)),
-  })
+  rooms =
+    groups.in_order(lines, priced => priced.line.value.room_key()).map(group => room_of(group))
+  prove are_rooms_of(rooms, lines)
+  proof groups.totals_add_up(
+    lines,
+    priced => priced.line.value.room_key(),
+    priced => priced.cost.units,
+    room_keys(lines),
+    rooms.map(each => each.cost.units),
+  )
+  prove every priced in lines { room_keys(lines).has(priced.line.value.room_key()) }
+  rooms
+}
+
+fn room_of(lines: [PricedLine]) -> Room {
+  claim result.is_of(lines)
+
+  Room { room: lines[0].line.value.room, cost: Money.units(lines.sum(priced => priced.cost.units)) }
 }

@@ -3,6 +3,8 @@
 import big { Integer }
 import ./measure { Cost, Money }
 
+part proofs/shares
+
 // How far a share is below its exact proportion, in cents times the sum of the weights.
 spec fn shortfall(shares: [Cost], cost: Cost, weights: [Int], at: Int) -> Int {
   if 0 <= at < min(shares.size, weights.size) {
@@ -48,20 +50,69 @@ pub fn split(cost: Cost, weights: [Integer]) -> List<Cost> {
   claim favor_largest_losses(result, cost, values(weights))
 
   if cost == 0 { return List.filled(weights.size, Cost(0)) }
-  var whole = Integer.from_int(0)
-  for weight in weights { whole = whole.add(weight) }
+  (floors, losses) = round_down(cost, weights)
+  order = largest_first(losses)
+  left_over = cost.units - floors.sum(share => share.units)
+  shares = with_a_cent_more(floors, order[..left_over])
+  proof largest_losses_are_fair(
+    shares,
+    cost,
+    values(weights),
+    floors,
+    values(losses),
+    order,
+    left_over,
+  )
+  shares
+}
 
-  var shares = List<Cost>(), losses = List<Integer>()
-  for weight in weights {
+// Returns each share rounded down to a cent, and what it lost by that.
+fn round_down(cost: Cost, weights: [Integer]) -> (List<Cost>, List<Integer>) {
+  require weights.size >= 1, every weight in weights { not weight.negative }
+  claim are_rounded_down(result.0, values(result.1), cost, values(weights))
+
+  var whole = Integer.from_int(0)
+  for at, weight in weights {
+    invariant whole.value() == values(weights[..at]).sum() and whole.value() >= 0
+
+    whole = whole.add(weight)
+  }
+
+  prove whole.value() == values(weights).sum()
+  var floors = List<Cost>(), losses = List<Integer>()
+  for at, weight in weights {
+    invariant floors.size == at and losses.size == at
+    invariant every i in 0..at {
+      is_rounded_down(floors[i], losses[i].value(), cost, weights[i].value(), whole.value())
+    }
+
     exact = weight.mul_int(cost.units).div_rem_floor(whole) else panic("a cost is for something")
-    shares.push(Money.units(exact.quotient.to_int() else panic("a share is at most the cost")))
+    floors.push(Money.units(exact.quotient.to_int() else panic("a share is at most the cost")))
     losses.push(exact.remainder)
   }
 
-  // The sort is stable, so the earlier share wins a tie.
-  var order = List.filled_by(weights.size, at => at)
+  (floors, losses)
+}
+
+// Returns the losses' positions. The sort is stable, so the earlier one wins a tie.
+fn largest_first(losses: [Integer]) -> List<Int> {
+  claim is_largest_first(result, values(losses))
+
+  var order = List.filled_by(losses.size, at => at)
+  prove order == range_list(0, losses.size)
   order.sort_with((a, b) => losses[a].compare(losses[b]) > 0)
-  left_over = cost.units - shares.sum(share => share.units)
-  for at in order[..left_over] { shares[at] += 0.01 }
+  order
+}
+
+fn with_a_cent_more(floors: [Cost], chosen: [Int]) -> List<Cost> {
+  claim have_a_cent_more(result, floors, chosen)
+
+  var shares = copy floors
+  for done, at in chosen {
+    invariant have_a_cent_more(shares, floors, chosen[..done])
+
+    shares[at] += 0.01
+  }
+
   shares
 }

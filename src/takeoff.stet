@@ -4,6 +4,7 @@ import format { Flat }
 import json { Json }
 import sql { Row }
 import unicode
+import ./groups
 import ./measure { Cost, Quantity, Unit }
 import ./product { Name, material_key }
 import ./wants { Sum }
@@ -21,61 +22,51 @@ pub PricedLine is Json
 
 // ## Entries and rooms
 
-// The claims use these two and the code uses the keys, so that one slip can't change both.
-pub spec fn Line.is_bought_with(self, other: Line) -> Bool {
-  @unit == other.unit and unicode.name_key(@material) == unicode.name_key(other.material)
-}
-
-pub spec fn is_same_room(one: Name?, other: Name?) -> Bool {
-  if one is some(a) and other is some(b) {
-    unicode.name_key(a) == unicode.name_key(b)
-  } else {
-    one is none and other is none
-  }
-}
-
 pub type EntryKey = (Text, Unit)
 
-pub fn Line.entry_key(self) -> EntryKey { (material_key(@material), @unit) }
+// Lines are bought together if this is the same.
+pub fn Line.entry_key(self) -> EntryKey {
+  claim result.0 == unicode.name_key(@material) and result.1 == @unit
 
-// Rooms match as materials do.
-pub fn Line.room_key(self) -> Text? { material_key(try @room) }
-
-// Those of the lines that have this one's material and unit.
-pub spec fn entry_of(line: Line, lines: [Line]) -> [Line] {
-  lines.filter(other => other.is_bought_with(line))
+  (material_key(@material), @unit)
 }
 
-// The lines whose material and unit no earlier line has.
-pub spec fn first_lines(lines: [Line]) -> [Line] {
-  last = lines.last() else return []
-  earlier = lines[..lines.size - 1]
-  if earlier.any(line => line.is_bought_with(last)) {
-    first_lines(earlier)
-  } else {
-    first_lines(earlier) + [last]
-  }
+// Rooms match as materials do, and having no room counts as one more.
+pub fn Line.room_key(self) -> Text? {
+  claim if @room is some(room) { result == unicode.name_key(room) } else { result is none }
+
+  material_key(try @room)
 }
 
-// Returns the lines of each material and unit, in the order of their first lines.
+// Each material and unit once, in the order of their first lines.
+pub spec fn entry_keys(lines: [Line]) -> [EntryKey] {
+  groups.distinct(lines.map(line => line.entry_key()))
+}
+
+pub spec fn entry_of(key: EntryKey, lines: [Line]) -> [Line] {
+  lines.filter(line => line.entry_key() == key)
+}
+
 pub fn entries(lines: [Line]) -> List<List<Line>> {
-  spec firsts = first_lines(lines)
-  claim result.size == firsts.size
-  claim every at in 0..result.size { result[at] == entry_of(firsts[at], lines) }
+  spec keys = entry_keys(lines)
+  claim result.size == keys.size
+  claim every at in 0..keys.size {
+    result[at] == entry_of(keys[at], lines) and result[at].size >= 1
+  }
 
-  lines.group_by(line => line.entry_key()).values()
+  groups.in_order(lines, line => line.entry_key())
 }
 
 // ## Checking a takeoff
 
 spec fn Line.repeats(self, earlier: Line) -> Bool {
-  @is_bought_with(earlier) and is_same_room(@room, earlier.room)
+  @entry_key() == earlier.entry_key() and @room_key() == earlier.room_key()
 }
 
 // No line has an earlier one's room, material and unit, or takes its entry over the limit.
 pub spec fn is_valid(takeoff: [Line]) -> Bool {
   every at in 0..takeoff.size {
-    wants.is_within_limit(entry_of(takeoff[at], takeoff[..at + 1]))
+    wants.is_within_limit(entry_of(takeoff[at].entry_key(), takeoff[..at + 1]))
       and every earlier in 0..at { not takeoff[at].repeats(takeoff[earlier]) }
   }
 }
@@ -86,6 +77,20 @@ pub fn validate(takeoff: [Line]) {
 
   var seen = Set<(Text?, EntryKey)>(), sums = Map<EntryKey, Sum>()
   for at, line in takeoff {
+    invariant is_valid(takeoff[..at])
+    invariant every place: (Text?, EntryKey) {
+      seen.has(place)
+        == takeoff[..at].any(earlier => (earlier.room_key(), earlier.entry_key()) == place)
+    }
+
+    invariant every other: EntryKey {
+      if sums.get(other) is some(so_far) {
+        so_far.is_of(entry_of(other, takeoff[..at]))
+      } else {
+        entry_of(other, takeoff[..at]) == []
+      }
+    }
+
     key = line.entry_key()
     if not seen.add((line.room_key(), key)) {
       fail about_line(
@@ -98,7 +103,10 @@ pub fn validate(takeoff: [Line]) {
     }
 
     edit sum = sums.get_or_insert(key, Sum.zero())
+    prove sum.is_of(entry_of(key, takeoff[..at]))
+    prove entry_of(key, takeoff[..at + 1]) == entry_of(key, takeoff[..at]) + [line]
     sum = sum.plus(line)
+    prove sum.is_of(entry_of(key, takeoff[..at + 1]))
     if sum.rounded_up(line.unit) is none {
       fail about_line(
         at,

@@ -4,6 +4,8 @@ import big { Integer }
 import ./measure { Amount, Quantity, Unit }
 import ./takeoff { Line }
 
+part proofs/wants
+
 // The product of the denominators of the lines' waste factors.
 pub spec fn common_denominator(lines: [Line]) -> Int {
   claim result >= 1
@@ -15,11 +17,15 @@ pub spec fn common_denominator(lines: [Line]) -> Int {
 // The line's quantity * (1 + waste), with each ten-thousandth cut into `parts`. That's exact if
 // `parts` is a multiple of the waste's denominator.
 pub spec fn wanted_by(line: Line, parts: Int) -> Int {
+  claim if parts >= 0 { result >= 0 }
+
   line.quantity.units * (line.waste.denominator + line.waste.numerator)
     * (parts / line.waste.denominator)
 }
 
 pub spec fn wanted_by_all(lines: [Line], parts: Int) -> Int {
+  claim if parts >= 0 { result >= 0 }
+
   lines.sum(line => wanted_by(line, parts))
 }
 
@@ -40,11 +46,24 @@ pub spec fn is_within_limit(lines: [Line]) -> Bool { is_enough(Amount(100_000_00
 // What some lines want, as a fraction of ten-thousandths.
 pub data Sum { numerator: Integer, denominator: Integer }
 
+pub spec fn Sum.is_of(self, lines: [Line]) -> Bool {
+  @denominator.value() == common_denominator(lines)
+    and @numerator.value() == wanted_by_all(lines, common_denominator(lines))
+}
+
 pub fn Sum.zero() -> Sum {
+  claim result.is_of([])
+
   Sum { numerator: Integer.from_int(0), denominator: Integer.from_int(1) }
 }
 
 pub fn Sum.plus(self, line: Line) -> Sum {
+  claim every lines: List<Line> {
+    if @is_of(lines) { result.is_of(lines + [line]) }
+  } by {
+    one_more(lines, line)
+  }
+
   added =
     @denominator.mul_int(line.quantity.units).mul_int(line.waste.denominator + line.waste.numerator)
   Sum {
@@ -55,14 +74,33 @@ pub fn Sum.plus(self, line: Line) -> Sum {
 
 // Rounds up to the unit's step, or returns none if that's too large to be a Quantity.
 pub fn Sum.rounded_up(self, unit: Unit) -> Quantity? {
+  spec above = @numerator.value()
+  spec below = @denominator.value()
+  claim if above >= 0 and below >= 1 {
+    (result is not none) == (Amount(100_000_000).units * below >= above)
+  }
+
+  claim if below >= 1 and result is some(needed) {
+    needed.units * below >= above
+      and needed.units % unit.step.units == 0
+      and (needed.units - unit.step.units) * below < above
+  }
+
   steps = @numerator.div_rounded(@denominator.mul_int(unit.step.units), :ceiling)
     else panic("a waste factor's denominator isn't 0")
   Quantity.of(Amount.units(try steps.mul_int(unit.step.units).to_int()))
 }
 
 fn sum_of(lines: [Line]) -> Sum {
+  claim result.is_of(lines)
+
   var sum = Sum.zero()
-  for line in lines { sum = sum.plus(line) }
+  for at, line in lines {
+    invariant sum.is_of(lines[..at])
+
+    sum = sum.plus(line)
+  }
+
   sum
 }
 
@@ -73,6 +111,12 @@ pub fn quantity_needed(lines: [Line], unit: Unit) -> Quantity? {
 
   // Waste never shrinks a takeoff.
   claim if result is some(needed) { needed.units >= lines.sum(line => line.quantity.units) }
+
+  prove every units: Int {
+    if is_enough(units, lines) { units >= lines.sum(line => line.quantity.units) }
+  } by {
+    waste_never_shrinks(units, lines)
+  }
 
   sum_of(lines).rounded_up(unit)
 }
@@ -87,11 +131,59 @@ pub fn weights(lines: [Line]) -> List<Integer> {
   claim result.map(weight => weight.value()) == exact_weights(lines)
 
   parts = sum_of(lines).denominator
-  lines.map(line => {
-    others = parts.div_rem_floor(Integer.from_int(line.waste.denominator))
-      else panic("a waste factor's denominator isn't 0")
-    others.quotient
-      .mul_int(line.quantity.units)
-      .mul_int(line.waste.denominator + line.waste.numerator)
-  })
+  lines.map(line => weight_of(line, parts))
+}
+
+fn weight_of(line: Line, parts: Integer) -> Integer {
+  claim if parts.value() >= 0 { result.value() == wanted_by(line, parts.value()) }
+
+  others = parts.div_rem_floor(Integer.from_int(line.waste.denominator))
+    else panic("a waste factor's denominator isn't 0")
+  others.quotient
+    .mul_int(line.quantity.units)
+    .mul_int(line.waste.denominator + line.waste.numerator)
+}
+
+// The order of an entry's lines doesn't change the quantity that it needs.
+pub proof fn order_is_ignored(lines: [Line], shuffled: [Line], needed: Quantity, unit: Unit) {
+  require is_permutation(lines, shuffled), is_needed(needed, lines, unit)
+  claim every other: Quantity { is_needed(other, shuffled, unit) == (other == needed) }
+
+  spec parts = common_denominator(lines)
+  product_is_common(lines)
+  permutation_sum(lines, shuffled, line => wanted_by(line, parts))
+  needs_the_same(lines, shuffled, parts, needed, unit)
+}
+
+// Nor does splitting one of them in two, at the same waste.
+pub proof fn splitting_is_ignored(
+  rest: [Line],
+  whole: Line,
+  first: Line,
+  second: Line,
+  needed: Quantity,
+  unit: Unit,
+) {
+  require first.quantity.units + second.quantity.units == whole.quantity.units
+  require first.waste == whole.waste, second.waste == whole.waste
+  require is_needed(needed, rest + [whole], unit)
+  claim every other: Quantity {
+    is_needed(other, rest + [first, second], unit) == (other == needed)
+  }
+
+  spec parts = common_denominator(rest + [whole])
+  product_is_common(rest + [whole])
+  prove wanted_by(first, parts) + wanted_by(second, parts) == wanted_by(whole, parts)
+  needs_the_same(rest + [whole], rest + [first, second], parts, needed, unit)
+}
+
+// The quantity needed is 0 just if every line's quantity is.
+pub proof fn nothing_needs_nothing(needed: Quantity, lines: [Line], unit: Unit) {
+  require is_needed(needed, lines, unit)
+  claim (needed > 0) == lines.any(line => line.quantity > 0)
+
+  waste_never_shrinks(needed.units, lines)
+  if not lines.any(line => line.quantity > 0) {
+    sum_bounds(lines, line => wanted_by(line, common_denominator(lines)), 0, 0)
+  }
 }
