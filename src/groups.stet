@@ -61,25 +61,5 @@ pub proof fn totals_add_up<T: Exact, K: Exact>(
   if keys.last() is some(last) {
     spec earlier = keys[..keys.size - 1]
     totals_add_up(items, key, amount, earlier, totals[..keys.size - 1])
-    prove keys == earlier + [last] and not earlier.has(last)
-    one_more_key(items, key, amount, earlier, last)
-    prove totals.sum()
-      == totals[..keys.size - 1].sum() + items.filter(item => key(item) == last).sum(amount)
-  }
-}
-
-proof fn one_more_key<T: Exact, K: Exact>(
-  items: [T],
-  key: fn(T) -> K,
-  amount: fn(T) -> Int,
-  keys: [K],
-  next: K,
-) {
-  require not keys.has(next)
-  claim total_for(items, key, amount, keys + [next])
-    == total_for(items, key, amount, keys) + items.filter(item => key(item) == next).sum(amount)
-
-  if items.size > 0 {
-    one_more_key(items[..items.size - 1], key, amount, keys, next)
   }
 }

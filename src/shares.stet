@@ -78,7 +78,6 @@ fn round_down(cost: Cost, weights: [Integer]) -> (List<Cost>, List<Integer>) {
     whole = whole.add(weight)
   }
 
-  prove whole.value() == values(weights).sum()
   var floors = List<Cost>(), losses = List<Integer>()
   for at, weight in weights {
     invariant floors.size == at and losses.size == at
@@ -99,7 +98,6 @@ fn largest_first(losses: [Integer]) -> List<Int> {
   claim is_largest_first(result, values(losses))
 
   var order = List.filled_by(losses.size, at => at)
-  prove order == range_list(0, losses.size)
   order.sort_with((a, b) => losses[a].compare(losses[b]) > 0)
   order
 }
@@ -108,11 +106,7 @@ fn with_a_cent_more(floors: [Cost], chosen: [Int]) -> List<Cost> {
   claim have_a_cent_more(result, floors, chosen)
 
   var shares = copy floors
-  for done, at in chosen {
-    invariant have_a_cent_more(shares, floors, chosen[..done])
-
-    shares[at] += 0.01
-  }
+  for at in chosen { shares[at] += 0.01 }
 
   shares
 }

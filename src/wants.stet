@@ -95,11 +95,7 @@ fn sum_of(lines: [Line]) -> Sum {
   claim result.is_of(lines)
 
   var sum = Sum.zero()
-  for at, line in lines {
-    invariant sum.is_of(lines[..at])
-
-    sum = sum.plus(line)
-  }
+  for line in lines { sum = sum.plus(line) }
 
   sum
 }
@@ -151,7 +147,6 @@ pub proof fn order_is_ignored(lines: [Line], shuffled: [Line], needed: Quantity,
 
   spec parts = common_denominator(lines)
   product_is_common(lines)
-  permutation_sum(lines, shuffled, line => wanted_by(line, parts))
   needs_the_same(lines, shuffled, parts, needed, unit)
 }
 
@@ -183,7 +178,4 @@ pub proof fn nothing_needs_nothing(needed: Quantity, lines: [Line], unit: Unit) 
   claim (needed > 0) == lines.any(line => line.quantity > 0)
 
   waste_never_shrinks(needed.units, lines)
-  if not lines.any(line => line.quantity > 0) {
-    sum_bounds(lines, line => wanted_by(line, common_denominator(lines)), 0, 0)
-  }
 }

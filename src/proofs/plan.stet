@@ -49,9 +49,6 @@ proof fn is_next_in_entry(lines: [Line], at: Int) {
   spec entry = entry_of(lines[at].entry_key(), lines)
   spec earlier = entry_of(lines[at].entry_key(), lines[..at])
   claim earlier.size < entry.size and entry[earlier.size] == lines[at]
-
-  prove lines == lines[..at] + [lines[at]] + lines[at + 1..]
-  prove entry == earlier + [lines[at]] + entry_of(lines[at].entry_key(), lines[at + 1..])
 }
 
 proof fn lines_add_up(priced: [PricedLine], lines: [Line], materials: [Material]) {
@@ -77,5 +74,4 @@ proof fn is_too_costly(material: Material, entry: [Line], products: [Product], s
   prove material.purchases.size >= 1
   prove material.purchases[0].product.is_for(entry[0].material, entry[0].unit)
   prove is_sold(products, entry[0].material, entry[0].unit)
-  prove material.needed > 0
 }

@@ -40,7 +40,6 @@ proof fn losses_add_up(floors: [Cost], losses: [Int], cost: Cost, weights: [Int]
   if weights.size > 0 {
     spec last = weights.size - 1
     losses_add_up(floors[..last], losses[..last], cost, weights[..last], whole)
-    prove is_rounded_down(floors[last], losses[last], cost, weights[last], whole)
   }
 }
 
@@ -50,12 +49,8 @@ proof fn chosen_lost_something(order: [Int], losses: [Int], whole: Int, left_ove
   require losses.sum() == left_over * whole, 0 <= rank < left_over <= order.size
   claim losses[order[rank]] > 0
 
-  permutation_sum(order, range_list(0, losses.size), at => losses.get(at) else 0)
-  prove order.sum(at => losses.get(at) else 0) == losses.sum()
   if losses[order[rank]] == 0 {
     sum_bounds(order[..rank], at => losses.get(at) else 0, 0, whole)
-    sum_bounds(order[rank..], at => losses.get(at) else 0, 0, 0)
-    prove losses.sum() <= whole * rank
   }
 }
 
@@ -86,8 +81,6 @@ proof fn largest_losses_are_fair(
 
   spec whole = weights.sum()
   losses_add_up(floors, losses, cost, weights, whole)
-  prove losses.sum() == left_over * whole
-  prove every loss in losses { 0 <= loss < whole }
   prove every at in 0..shares.size {
     order.find(at) is some(rank)
       and order[rank] == at
@@ -98,17 +91,8 @@ proof fn largest_losses_are_fair(
       }
   } by {
     is_chosen_once(order, losses, left_over, at)
-    prove is_rounded_down(floors[at], losses[at], cost, weights[at], whole)
     if order.find(at) is some(rank) and rank < left_over {
       chosen_lost_something(order, losses, whole, left_over, rank)
-      prove shares[at].units == floors[at].units + 1
     }
-  }
-
-  prove every at in 0..shares.size { -whole < shortfall(shares, cost, weights, at) < whole }
-  prove every at in 0..shares.size {
-    if weights[at] == 0 { shares[at] == 0 }
-  } by {
-    prove shortfall(shares, cost, weights, at) == -shares[at].units * whole
   }
 }

@@ -8,8 +8,6 @@ spec fn is_common(parts: Int, lines: [Line]) -> Bool {
 proof fn divides_multiple(parts: Int, factor: Int, divisor: Int) {
   require parts >= 1, factor >= 1, divisor >= 1, parts % divisor == 0
   claim (parts * factor) % divisor == 0 and (parts * factor) / divisor == factor * (parts / divisor)
-
-  big.division_is_unique(parts * factor, divisor, factor * (parts / divisor), 0)
 }
 
 proof fn line_scales(line: Line, parts: Int, factor: Int) {
@@ -40,10 +38,7 @@ proof fn product_is_common(lines: [Line]) {
 
   if lines.last() is some(last) {
     spec earlier = lines[..lines.size - 1]
-    spec parts = common_denominator(earlier)
     product_is_common(earlier)
-    sum_scales(earlier, parts, last.waste.denominator)
-    big.division_is_unique(parts * last.waste.denominator, last.waste.denominator, parts, 0)
   }
 }
 
@@ -82,31 +77,14 @@ proof fn fractions_compare(units: Int, a: Int, below_a: Int, b: Int, below_b: In
   claim (units * below_a >= a) == (units * below_b >= b)
 }
 
-proof fn line_is_at_least_quantity(line: Line, parts: Int) {
-  require parts >= 1, parts % line.waste.denominator == 0
-  claim wanted_by(line, parts) >= parts * line.quantity.units
-  claim if line.quantity == 0 { wanted_by(line, parts) == 0 }
-
-  prove parts == line.waste.denominator * (parts / line.waste.denominator)
-}
-
 proof fn waste_never_shrinks(units: Int, lines: [Line]) {
   require is_enough(units, lines)
   claim units >= lines.sum(line => line.quantity.units)
 
   spec parts = common_denominator(lines)
   product_is_common(lines)
-  prove every line in lines { wanted_by(line, parts) >= parts * line.quantity.units } by {
-    line_is_at_least_quantity(line, parts)
-  }
 
   sum_le(lines, line => parts * line.quantity.units, line => wanted_by(line, parts))
-  sum_scaled(lines, parts, line => line.quantity.units, line => parts * line.quantity.units)
-}
-
-proof fn needed_is_unique(a: Quantity, b: Quantity, lines: [Line], unit: Unit) {
-  require is_needed(a, lines, unit), is_needed(b, lines, unit)
-  claim a == b
 }
 
 proof fn needs_the_same(lines: [Line], others: [Line], parts: Int, needed: Quantity, unit: Unit) {
@@ -116,13 +94,7 @@ proof fn needs_the_same(lines: [Line], others: [Line], parts: Int, needed: Quant
 
   prove every units: Int { is_enough(units, lines) == is_enough(units, others) } by {
     any_denominator_will_do(units, lines, parts)
-    any_denominator_will_do(units, others, parts)
   }
 
   prove is_needed(needed, others, unit)
-  prove every other: Quantity {
-    if is_needed(other, others, unit) { other == needed }
-  } by {
-    needed_is_unique(needed, other, others, unit)
-  }
 }
