@@ -42,4 +42,4 @@ None.
 - The number of jobs isn't private. They're numbered from one counter, so the gaps in my ids count the jobs that others have added.
 - An estimator's use isn't limited. They can save any number of jobs, and many long searches at once can hold up everyone's.
 - In either CSV, a cell that a spreadsheet would run as a formula or change as a number, such as 007, has a ' before it. If a list has a SKU that reads as an English date, such as MAR12, so does each of its SKUs that has a digit. SKUs are marked only where that's needed, and a material or a room with such a name isn't marked.
-- Limits: 200,000 products, 1,000 columns and 32 MiB for a catalog, 1,000 lines for a job, 200 characters for a name, a room or a SKU, 100,000,000 for a pack size or an entry's sum with its waste, 1,000,000,000 for each part of a fraction, 10,000,000 for a price, and under 10,000,000,000,000 for a total.
+- Limits: 200,000 products, 1,000 columns and 32 MiB for a catalog, 1,000 lines and 5 MiB for a job, 200 characters for a name, a room or a SKU, 100,000,000 for a pack size or an entry's sum with its waste, 1,000,000,000 for each part of a fraction, 10,000,000 for a price, and under 10,000,000,000,000 for a total.

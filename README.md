@@ -1,6 +1,6 @@
 # Pack Size Purchase Planner
 
-An HTTP service on Postgres that turns a building job's takeoff into the cheapest packs that cover it. Staff import a supplier's catalog. Estimators search it, save jobs and download their shopping lists.
+An HTTP service on Postgres that turns a building job's takeoff into the cheapest packs that cover it. Staff import a supplier's catalog. Estimators search it, save jobs room by room, and download their shopping lists and what each room costs.
 
 ## Running it
 `stet build` writes the program to tmp/main. It needs Postgres 14 or later, and creates its own tables.
@@ -9,7 +9,7 @@ An HTTP service on Postgres that turns a building job's takeoff into the cheapes
     export ADMIN_TOKEN=$(openssl rand -hex 16)
     tmp/main &
 
-It listens on 127.0.0.1:8080, unless you set HOST or PORT. Behind a proxy, list its names in HOSTS. Several copies can share a database.
+It listens on 127.0.0.1:8080, unless you set HOST or PORT. Behind a proxy, list its names in HOSTS. Several copies can share a database. A build from before rooms won't start on one that this has used.
 
 ## A first job
 Import a catalog, add an estimator, and get their token:
@@ -30,12 +30,13 @@ Search it, save a job, and download the list:
       --data-urlencode 'filter=material = "trim" and unit = "m" and price < 10'
 
     curl 127.0.0.1:8080/jobs --oauth2-bearer $TOKEN --json '{"name": "Loft", "takeoff": [
-      {"material": "Board", "unit": "m2", "quantity": 42.5, "waste": "7/50"},
-      {"material": "Trim", "unit": "m", "quantity": 12, "waste": "1/10"}]}'
+      {"room": "Bedroom", "material": "Board", "unit": "m2", "quantity": 30, "waste": "1/10"},
+      {"room": "Stairs", "material": "Board", "unit": "m2", "quantity": 12.5, "waste": "1/4"},
+      {"room": "Bedroom", "material": "Trim", "unit": "m", "quantity": 12, "waste": "1/10"}]}'
 
     curl 127.0.0.1:8080/jobs/1/shopping-list.csv --oauth2-bearer $TOKEN
 
-That needs 48.45 square meters of board and 13.2 meters of trim:
+The two rooms' board is bought together. That needs 48.625 square meters of it, and 13.2 meters of trim:
 
 ```csv
 material,sku,name,unit,pack_size,packs,price,cost
@@ -43,6 +44,15 @@ Board,B-10,Plasterboard bundle,m2,28.8,1,85.00,85.00
 Board,B-1,Plasterboard sheet,m2,2.88,7,9.50,66.50
 Trim,T-36,Trim 3.6 m,m,3.6,3,8.40,25.20
 Trim,T-24,Trim 2.4 m,m,2.4,1,6.00,6.00
+```
+
+`/jobs/1/rooms.csv` shares those costs among the lines, in proportion to each one's quantity with its waste. The ' keeps a spreadsheet from reading a fraction as a date.
+
+```csv
+room,material,unit,quantity,waste,cost
+"Bedroom","Board","m2","30","'1/10","102.82"
+"Stairs","Board","m2","12.5","'1/4","48.68"
+"Bedroom","Trim","m","12","'1/10","31.20"
 ```
 
 ## Routes
@@ -57,10 +67,13 @@ All but `GET /healthz` need a bearer token.
 | `GET /products?filter=&sort=` | Searches on `material`, `unit`, `price`, `pack_size`, `name` and `sku` |
 | `POST /jobs`, `GET /jobs` | Adds a job, or lists your own |
 | `GET`, `PUT`, `DELETE /jobs/:id` | Shows, replaces or deletes one |
-| `GET /jobs/:id/shopping-list` | For each line, the quantity `needed`, the `purchases`, what they cover and their cost, and then the `total` |
+| `GET /jobs/:id/shopping-list` | An entry in `materials` for each material and unit, then the cost of each of the `rooms`, and the `total` |
 | `GET /jobs/:id/shopping-list.csv` | The same purchases, for a spreadsheet |
+| `GET /jobs/:id/rooms.csv` | Each line with its room and its cost, for a spreadsheet |
 
 - A unit is `m2`, `m` or `piece`. Quantities and pack sizes have up to four decimal places, and prices two.
+- A line's `room` is optional. Lines may share a material and unit if their rooms differ.
+- An entry has its `material` and `unit`, its `lines` with each one's `cost`, the quantity `needed`, the `purchases`, what they've `covered` and their `cost`. If it has just one line, that's also its `takeoff`. In `rooms`, the lines without a room come under null.
 - A filter has `=`, `!=`, `<`, `<=`, `>`, `>=`, `in (…)`, `contains`, `starts_with`, `and`, `or` and `not`. A sort is like `material,-price`.
 - Searches and the list of jobs come in pages of up to 100. Pass `limit` for fewer, and a page's `next` as `after`.
 - An error is JSON with an `error`, and where they apply a `code` and a `field`. A shopping list that can't be made gets 422, with the line as its `field`, and the code `no_product`, `too_many_mixes` or `too_costly`.
@@ -69,35 +82,40 @@ NOTES.md has the limits and the finer rules.
 
 ## What's proved and what's tested
 **Proved,** of every plan that's made from a takeoff and a list of products (src/plan.stet):
-- Every line is planned, in order.
-- The quantity needed is the takeoff times one plus the waste factor, exactly, rounded up to the unit's next step.
+- There's one entry for each material and unit, in the order of their first lines, and it has just their lines.
+- Its quantity needed is the exact sum of each line's quantity times one plus its waste factor, rounded up once to the unit's next step.
 - The packs cover that quantity, and wouldn't if any one were taken away.
-- Each product bought is one of those given, at its own size and price, and is of the line's material and unit.
-- No other mix of those products holds the takeoff and its waste for less money.
-- A line's cost is that of its packs, and the total is the sum of the lines.
+- Each product bought is one of those given, at its own size and price, and is of the entry's material and unit.
+- No other mix of those products holds the entry's lines and their waste for less money.
+- An entry's cost is that of its packs, and the total is the sum of the entries.
+- The shares of an entry add up to its cost, and none is a whole cent or more from its exact proportion. Those that are rounded up are the ones that would lose most by rounding down, the earlier first in a tie. A line of quantity 0 costs 0.00.
+- The lines that go into rooms.csv are the takeoff's, in order, each at its share.
+- Each room is listed once, in order of first appearance and as first spelled, and costs what its lines do. The rooms add up to the total.
 
-**Proved,** of every refusal. All the lines before the one that it names could be bought. That line has a quantity, and:
+**Proved,** of every refusal. It's for an entry whose earlier entries could all be bought, it names that entry's first line whose quantity isn't 0, and:
 - For `no_product`, no product is of its material and unit.
 - For `too_costly`, one is, but every mix would take the total over its limit.
-- For `too_many_mixes`, it has several products, and covering it with just the dearest would cost over 50,000.00 divided by their number. So with 10 products, a line is never refused this way if each alone would cover it for 5,000.00 or less. Above that the search seldom gives up, but that's only tested.
+- For `too_many_mixes`, it has several products, and covering it with just the dearest would cost over 50,000.00 divided by their number. So with 10 products, an entry is never refused this way if each alone would cover it for 5,000.00 or less. Above that the search seldom gives up, but that's only tested.
 
 **Also proved:**
 - A material's mix doesn't depend on the order of the products, even in a tie, as long as their SKUs differ.
-- A takeoff's lines are checked as a job is saved. The check fails exactly when a line repeats a material and unit, or needs too large a quantity.
+- Reordering an entry's lines, or splitting one at the same waste, doesn't change its quantity needed. That the same packs are then bought is only tested.
+- A takeoff's lines are checked as a job is saved. The check fails exactly when a line repeats a room, material and unit, or takes its entry's sum over the limit. Which line and code it gives is only tested.
 - Every route reaches jobs and their lines only as the caller who signed in to that request, even if they're staff.
 - Only an import writes the catalog. It does so in one transaction, and a server doesn't keep the new catalog until that has committed.
 - `GET /catalog` only sends a version that it has just read from the database. When it loads the products, it reads them and the version in one snapshot.
-- A shopping list reads its job, its products and the catalog's version in one snapshot, and its materials and total are the plan made from those.
+- A shopping list reads its job, its products and the catalog's version in one snapshot, and its entries, lines, rooms and total are the plan made from those.
 
 **Where the proofs stop:**
 - The claims on a plan don't cover a call that overflows or runs out of time or memory. That request gets an error, and not a wrong list.
-- Two materials are the same if Stet's `unicode.name_key` says so. Which spellings it joins is only tested.
+- Two materials, or two rooms, are the same if Stet's `unicode.name_key` says so. Which spellings it joins is only tested.
 - A proof sees which statements are sent, but not what they do. So it trusts that the server library adds the owner's condition and that Postgres keeps a transaction whole. That each statement reads or writes the right rows is only tested, and so is signing in.
 
 **Checked at run time:** the limits on sizes, prices and names, and that no pack has part of a piece.
 
 **Only tested:**
 - The size of each unit's step, reading fractions and CSV, loading a job and its products, and writing the JSON and the CSV. Costs are compared with a plain search at real sizes, both in the planner and from an import through to a shopping list.
+- That a job from before rooms still opens, and buys the same packs.
 - Names beyond ASCII, in takeoffs and searches.
 - That the search finishes for suppliers who charge by the unit, with up to 50 sizes and discounts for bundles and pallets.
 - That the largest sizes and prices don't overflow the search.
@@ -105,3 +123,4 @@ NOTES.md has the limits and the finer rules.
 - Catalog searches, compressing once, imports that race or fail partway, and reads during an import.
 - That no reply to another estimator or to staff depends on what's in my jobs, and that they can't change them.
 - The largest catalog with the largest job, on two real servers (test/largest.py). On four cores, importing 200,000 products takes about 5 s, and planning 1,000 lines from them about 2 s.
+- Entries, shares and rooms on real servers, against Python's fractions (test/rooms.py). One material in 1,000 rooms, with the longest names and 1,000 different denominators, takes under a second to save or to plan.
