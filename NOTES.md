@@ -9,10 +9,12 @@ None.
 3. I never buy a spare pack: take any one away, and the quantity is no longer covered.
 4. I only get packs of the material that I asked for, in its kind of unit. An area never turns into lengths.
 5. No other mix of the catalog's packs covers the quantity for less money.
-6. I see one whole catalog, the latest. An import that fails changes nothing.
+6. I see one whole catalog: the latest import, with every correction since. An import that fails changes nothing.
 7. No other estimator can see or change my jobs.
 8. The shares of an entry add up to its cost, and the rooms add up to the total, to the cent. No share is a whole cent or more from its exact proportion.
 9. Splitting a line between rooms, at the same waste, or reordering lines, never changes which packs I buy.
+10. Only staff can change a price.
+11. A correction changes that product's price, and no other product or field. One that's refused changes nothing.
 
 ## Other rules
 - Pieces are rounded up to a whole one. Areas and lengths are rounded up to 0.0001, the precision of a pack's size, so rounding never buys a pack that the exact fraction wouldn't.
@@ -32,11 +34,15 @@ None.
 - The planner never settles for a dearer mix. It searches under a ceiling on an entry's cost, which it raises until a mix fits. After 5 million tries under one ceiling it refuses the whole list with `too_many_mixes`, which takes many sizes at almost exactly one price per unit. A list that takes over a minute in all gets 504.
 - Prices are in one currency, which isn't named. A price may be 0.
 - In a search, only `material` matches as it does in a takeoff. For other fields `=` is exact, so `unit = "M2"` finds nothing, and `contains` and `starts_with` only ignore the case of A to Z.
-- Each page of a search comes from one catalog. If there's an import between two pages, the second comes from the new one.
+- Each page of a search comes from one catalog. If there's an import between two pages, the second comes from the new one. The same goes for a correction, so a search that's sorted by price may show that product twice or miss it.
 - One bad row or a repeated SKU refuses a whole import, and so does a file with no products. Extra columns are ignored, even if they share a name, but a product's own can't be repeated.
-- A name can't have a NUL character. That gets 400, which doesn't say which line has it.
+- A correction lasts until that product is corrected again, or until the next import, whose file has the last word on every price. No history is kept.
+- A correction's SKU isn't trimmed or matched as a name is, so any other spelling gets 404, and so does a blank one. Its price is a JSON number.
+- Corrections and imports that are sent at once take turns, and the last wins. A correction ignores an `idempotency-key`, as an import does, so a retry sets the price again.
+- A correction that changes a price gives the catalog a new version and ETag, and one that doesn't leaves them alone. A version always means the same products at the same prices, but after corrections the same prices may come under another version.
+- A name or a SKU can't have a NUL character. That gets 400, which doesn't say which line has it.
 - `GET /healthz` doesn't ask the database, so it gives 200 while that's down and other routes give 503.
-- The compressed catalog is kept in memory. A server that has restarted, or didn't make the import, compresses it once, when it's first asked. A catalog of under 1 KB is sent as it is.
+- The compressed catalog is kept in memory. After a correction, a restart or another server's import, a server compresses it once, when it's first asked. A catalog of under 1 KB is sent as it is.
 - Staff have their own jobs, and can't see anyone else's. If a job is saved twice at once, one whole version wins.
 - Staff may issue a token for any account but the admin's, and so could act as its owner. That ends the owner's own token.
 - The number of jobs isn't private. They're numbered from one counter, so the gaps in my ids count the jobs that others have added.
