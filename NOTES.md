@@ -37,7 +37,7 @@ None.
 - Each page of a search comes from one catalog. If there's an import between two pages, the second comes from the new one. The same goes for a correction, so a search that's sorted by price may show that product twice or miss it.
 - One bad row or a repeated SKU refuses a whole import, and so does a file with no products. Extra columns are ignored, even if they share a name, but a product's own can't be repeated.
 - A correction lasts until that product is corrected again, or until the next import, whose file has the last word on every price. No history is kept.
-- A correction's SKU isn't trimmed or matched as a name is, so any other spelling gets 404, and so does a blank one. Its price is a JSON number.
+- A correction's SKU isn't trimmed or matched as a name is, so any other spelling gets 404, and so does a blank one. Its price may be in quotes.
 - Corrections and imports that are sent at once take turns, and the last wins. A correction ignores an `idempotency-key`, as an import does, so a retry sets the price again.
 - A correction that changes a price gives the catalog a new version and ETag, and one that doesn't leaves them alone. A version always means the same products at the same prices, but after corrections the same prices may come under another version.
 - A name or a SKU can't have a NUL character. That gets 400, which doesn't say which line has it.

@@ -63,9 +63,11 @@ fn restore(request: http.Request) -> Frozen<Compressed> {
   restored
 }
 
+pub fn digest(text: Str) -> Text { codec.hex(sha256.sha256(text)[..16]) }
+
 fn read_edition(file: [u8]) -> Edition {
   products = price_list.read(file)
-  Edition { version: codec.hex(sha256.sha256(json.encode(products))[..16]), products }
+  Edition { version: digest(json.encode(products)), products }
 }
 
 data Imported is Json { version: Text, products: Int }

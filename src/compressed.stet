@@ -7,7 +7,8 @@ import server/compression { Precompressed }
 import server/http
 import ./product { Product }
 
-// The version is a digest of the products, so importing the same ones again doesn't change it.
+// An import's version is a digest of the products, so importing the same ones again doesn't change
+// it. A correction makes a new one from the last.
 pub data Edition is Json { version: Text, products: List<Product> }
 
 pub type Compressed { pub readonly version: Text, response: Precompressed }

@@ -14,6 +14,7 @@ import ./access { Role }
 import ./accounts
 import ./catalog
 import ./compressed { Kept, Shelf, Turns }
+import ./corrections
 import ./database
 import ./jobs
 import ./search
@@ -38,13 +39,15 @@ claim never uses tables.OfMember.whole except [
 claim never uses tables.OfParent.under except [access.own_lines]
 claim never uses tables.OfParent.whole
 
-// Only `save` writes the catalog, and only inside a transaction.
-claim never uses tables.Unowned.whole except [catalog.save]
+// Only an import and a correction write the catalog, and only inside a transaction.
+claim never uses tables.Unowned.whole except [catalog.save, corrections.save]
 claim before catalog.save(_, _, _) inside db.bulk_transaction { true }
+claim before corrections.save(_, _, _) inside db.transaction { true }
 
 fn add_routes(edit router: http.Router<Text>) {
   accounts.add_routes(edit router)
   catalog.add_routes(edit router)
+  corrections.add_routes(edit router)
   search.add_routes(edit router)
   jobs.add_routes(edit router)
   shopping.add_routes(edit router)

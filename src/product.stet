@@ -21,7 +21,7 @@ pub data Product {
 
 pub Product is Csv
 pub Product is Json
-pub Product is Row
+pub Product is Row { keyed_by = ["sku"] }
 
 // Names of materials match whatever their case, so "MDF" is "mdf".
 pub fn material_key(material: Str) -> Text { unicode.name_key(material) }

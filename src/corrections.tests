@@ -1,0 +1,162 @@
+import keys
+import server/scenarios { Reply, TestClient, anonymous, kill, start }
+import server/test_db
+import ./scenes {
+  add_account, add_estimator, admin, import_catalog, job_body, line_in, skus, test_keys,
+  with_server, with_token,
+}
+
+with scenarios
+with Keys, keys.KeyChecks = test_keys()
+
+fn import_five() {
+  reply = import_catalog([
+    "B-1,Plasterboard sheet,Board,m2,2.88,9.50",
+    "B-10,Plasterboard bundle,Board,m2,28.8,85.00",
+    "T-24,Trim 2.4 m,Trim,m,2.4,6.00",
+    "T-36,Trim 3.6 m,Trim,m,3.6,8.40",
+    "S 4/40,Screws,Screws,piece,100,4.00",
+  ])
+  expect reply.status() == 200
+}
+
+// The scene is given Ann, who has saved job 1.
+fn with_saved_job(scene: fn(TestClient)) {
+  with_server(() => {
+    import_five()
+    ann = add_estimator("ann")
+    lines = [
+      line_in("Kitchen", "Board", "m2", "10", "1/10"),
+      line_in("Hall", "Board", "m2", "12", "3/20"),
+    ]
+    expect ann.post("/jobs", job_body("House", lines)).int_at("id") == 1
+    expect bought(ann) == "1 B-10 for 85.00"
+    scene(ann)
+  })
+}
+
+fn correct(sku: Str, price: Str, client: TestClient = admin()) -> Reply {
+  client.patch("/products", "\{\"sku\":{json.quote(sku)},\"price\":{price}}")
+}
+
+fn bought(ann: TestClient) -> Text {
+  list = ann.get("/jobs/1/shopping-list")
+  expect list.int_at("materials.0.purchases.size") == 1
+  packs = list.int_at("materials.0.purchases.0.packs")
+  "{packs} {list.text_at("materials.0.purchases.0.product.sku")} for {list.json_at("total")}"
+}
+
+fn search(filter: Str, sort: Str = "") -> Reply {
+  admin().get("/products?filter={filter.percent_encode()}&sort={sort}")
+}
+
+fn price_of(sku: Str) -> Text { search("sku = \"{sku}\"").json_at("items.0.price") }
+
+// All that's stored of the products and their version.
+fn stored_rows() -> List<List<Text?>> {
+  test_db.rows("select product::text, version from product, catalog order by sku")
+}
+
+test "a correction replies with the product, and a saved job uses its price" {
+  with_saved_job(ann => {
+    reply = correct("B-10", "90.00")
+    expect reply.status() == 200
+      and reply.body
+        == `{"sku":"B-10","name":"Plasterboard bundle","material":"Board","unit":"m2","pack_size":28.8000,"price":90.00}`
+    expect reply.body == search(`sku = "B-10"`).json_at("items.0")
+    expect bought(ann) == "9 B-1 for 85.50"
+    expect ann.get("/jobs/1/shopping-list").json_at("rooms")
+      == `[{"room":"Kitchen","cost":37.92},{"room":"Hall","cost":47.58}]`
+    expect ann.get("/jobs/1/shopping-list.csv").contains(",9,9.50,85.50")
+    expect ["37.92", "47.58"].all(cost => ann.get("/jobs/1/rooms.csv").contains(cost))
+
+    again = correct("B-10", "90.00")
+    expect again.status() == 200 and again.body == reply.body
+  })
+}
+
+test "searches filter and sort on corrected prices" {
+  with_saved_job(ann => {
+    expect correct("T-36", "5.00").status() == 200 and correct("S 4/40", "7.25").status() == 200
+    found = search("price < 8", "price")
+    expect skus(found, "items") == "T-36 T-24 S 4/40"
+    expect [0, 1, 2].map(at => found.json_at("items.{at}.price")) == ["5.00", "6.00", "7.25"]
+    expect bought(ann) == "1 B-10 for 85.00"
+  })
+}
+
+test "a price may be corrected to either limit" {
+  with_saved_job(ann => {
+    expect correct("B-10", "0").status() == 200 and bought(ann) == "1 B-10 for 0.00"
+    expect correct("B-10", "10000000").status() == 200 and bought(ann) == "9 B-1 for 85.50"
+    expect price_of("B-10") == "10000000.00"
+  })
+}
+
+test "a price may be in quotes" {
+  with_saved_job(_ => {
+    expect correct("B-10", `"90.00"`).json_at("price") == "90.00"
+  })
+}
+
+test "a bad correction is refused, and changes nothing" {
+  with_saved_job(_ => {
+    before = (search("").body, stored_rows())
+    for price in ["-1", "-0.01", "1.005", "10000000.01", "1e400", "null", `"1.005"`, `"low"`] {
+      expect correct("B-10", price).status() == 400
+    }
+
+    for body in [`{"sku":"B-10"}`, `{"price":1}`, `{"sku":"B-10","price":1,"pack_size":2}`, ""] {
+      expect admin().patch("/products", body).status() == 400
+    }
+
+    for sku in ["b-10", "B-100", "B-", "B-%", " B-10", "B-10 ", "", "B".repeat(201)] {
+      expect correct(sku, "1").status() == 404
+    }
+
+    expect correct("B-10\0", "1").status() == 400
+    expect (search("").body, stored_rows()) == before
+  })
+}
+
+test "only staff correct a price" {
+  with_saved_job(ann => {
+    before = stored_rows()
+    expect correct("B-10", "1.00", ann).status() == 403
+    expect correct("B-10", "1.00", anonymous()).status() == 401
+    expect correct("B-10", "1.00", with_token("eve", "never issued")).status() == 401
+    expect bought(ann) == "1 B-10 for 85.00" and stored_rows() == before
+    expect correct("B-10", "1.00", add_account("sam", "staff").1).status() == 200
+  })
+}
+
+test "a correction survives a restart" {
+  with_saved_job(_ => {
+    expect correct("B-10", "90.00").status() == 200
+    kill()
+    start([])
+    expect price_of("B-10") == "90.00"
+  })
+}
+
+test "the next import has the last word, even if it's the same file" {
+  with_saved_job(ann => {
+    before = ann.get("/catalog").body
+    expect correct("B-10", "90.00").status() == 200
+    expect ann.get("/catalog").body != before
+    import_five()
+    expect price_of("B-10") == "85.00" and bought(ann) == "1 B-10 for 85.00"
+    expect ann.get("/catalog").body == before
+  })
+}
+
+test "a correction ends a client's copy of the catalog, unless the price is as it was" {
+  with_saved_job(ann => {
+    returning = ann.with_header("if-none-match", ann.get("/catalog").header("etag"))
+    expect correct("B-10", "85").status() == 200 and returning.get("/catalog").status() == 304
+    expect correct("B-10", "90").status() == 200
+    fetched = returning.get("/catalog")
+    expect fetched.status() == 200 and fetched.json_at("products.1.price") == "90.00"
+    expect ann.get("/jobs/1/shopping-list").text_at("catalog_version") == fetched.text_at("version")
+  })
+}
