@@ -1,4 +1,5 @@
 import keys
+import tasks
 import server/scenarios { Reply, TestClient, anonymous, kill, start }
 import server/test_db
 import ./scenes {
@@ -158,5 +159,104 @@ test "a correction ends a client's copy of the catalog, unless the price is as i
     fetched = returning.get("/catalog")
     expect fetched.status() == 200 and fetched.json_at("products.1.price") == "90.00"
     expect ann.get("/jobs/1/shopping-list").text_at("catalog_version") == fetched.text_at("version")
+  })
+}
+
+// ## Against a model, at the same time, and with faults
+
+type Sku = a | b | unknown
+type Dollars = Int where -1 <= it <= 2
+type Step = by_staff(Sku, Dollars) | by_estimator(Sku, Dollars) | reimport(Bool) | restart
+type Steps = List<Step> where it.size <= 12
+
+// Two products that differ only in their SKUs and prices, as CSV rows and as JSON.
+fn rows_at(prices: Map<Sku, Int>) -> List<Text> {
+  prices.map((sku, price) => "{sku.name},Trim,Trim,m,2.4,{price}")
+}
+
+fn json_at(prices: Map<Sku, Int>) -> Text {
+  fields = `"name":"Trim","material":"Trim","unit":"m","pack_size":2.4000`
+  products = prices.map((sku, price) => "\{\"sku\":\"{sku.name}\",{fields},\"price\":{price}.00}")
+  "[{products.join(",")}]"
+}
+
+fn import_at(prices: Map<Sku, Int>) -> Reply { import_catalog(rows_at(prices).map(row => row[..])) }
+
+fn priced(a: Int, b: Int) -> Map<Sku, Int> { Map.of_pairs([(Sku.a, a), (Sku.b, b)]) }
+
+// Whether a search and the compressed catalog both have just these products.
+fn is_served(prices: Map<Sku, Int>) -> Bool {
+  search("").json_at("items") == json_at(prices)
+    and admin().get("/catalog").json_at("products") == json_at(prices)
+}
+
+test "each price is the last that staff gave, and a version never means two catalogs" (
+  steps: Steps,
+) {
+  set_time_limit(5m)
+  with_server(() => {
+    ann = add_estimator("ann")
+    var prices = priced(1, 1), versions = Map<Text, Text>()
+    expect import_at(prices).status() == 200
+    for step in steps {
+      match step {
+        :by_staff(sku, price) => {
+          status = if price < 0 { 400 } else if sku == :unknown { 404 } else { 200 }
+          expect correct(sku.name, "{price}").status() == status
+          if status == 200 { prices[sku] = price }
+        }
+        :by_estimator(sku, price) => expect correct(sku.name, "{price}", ann).status() == 403
+        :reimport(is_dearer) => {
+          prices = priced(1, if is_dearer { 2 } else { 1 })
+          expect import_at(prices).status() == 200
+        }
+        :restart => {
+          kill()
+          start([])
+        }
+      }
+
+      expect is_served(prices)
+      version = ann.get("/catalog").text_at("version")
+      expect versions.get_or_insert(version, json_at(prices)) == json_at(prices)
+    }
+  })
+}
+
+test "corrections at the same time all count" {
+  with_server(() => {
+    _ = import_at(priced(1, 1))
+    sent: List<(Text, Text)> = [("a", "2"), ("a", "3"), ("b", "4")]
+    (replies, _) = simulate(
+      only: [],
+      () => tasks.all(
+        () => tasks.map_index(3, at => correct(sent[at].0, sent[at].1)),
+        () => admin().get("/catalog"),
+      ),
+    )
+    expect replies.map(reply => reply.json_at("price")) == ["2.00", "3.00", "4.00"]
+    expect is_served(priced(2, 4)) or is_served(priced(3, 4))
+  })
+}
+
+test "a correction during an import comes wholly before it or after it" {
+  with_server(() => {
+    _ = import_at(priced(1, 1))
+    (imported, corrected) =
+      simulate(only: [], () => tasks.all(() => import_at(priced(2, 2)), () => correct("a", "3")))
+    expect corrected.status() == 200
+    is_import_last = admin().get("/catalog").text_at("version") == imported.text_at("version")
+    expect is_served(if is_import_last { priced(2, 2) } else { priced(3, 2) })
+  })
+}
+
+test "whatever fails during a correction, the catalog that's sent is the one that's stored" {
+  set_time_limit(5m)
+  with_server(() => {
+    _ = import_at(priced(1, 1))
+    (corrected, _) =
+      simulate(() => tasks.all(() => correct("a", "2"), () => admin().get("/catalog")))
+    expect is_served(priced(2, 1))
+      or (is_served(priced(1, 1)) and corrected.end is not :status(200))
   })
 }

@@ -1,5 +1,6 @@
 import server/access_test { Customer }
 import server/scenarios { anonymous }
+import server/test_db
 import server/two_worlds
 import ./scenes {
   add_account, add_estimator, admin, import_sample_catalog, job_body, line, line_in, test_keys,
@@ -52,18 +53,31 @@ fn set_up_estimator(name: Str) -> Customer {
   }
 
   _ = estimator.get("/jobs?after={estimator.get("/jobs?limit=1").text_at("next")}")
-  Customer { people: [estimator] }
+  _ = estimator.get("/products?filter=price%3C10&sort=price")
+  _ = admin().patch("/products", `{"sku":"B-10","price":90}`)
+  Customer {
+    people: [estimator],
+    staff: [admin()],
+    staff_only: ["PATCH /products"],
+    never_changes: [([estimator], "select * from product, catalog")],
+  }
 }
 
-// This finds each route by itself, and fails if one estimator can see or change another's data.
+// This finds each route by itself, and fails if one estimator can see or change another's data,
+// or can change the catalog.
 test "each route keeps estimators apart" {
   set_time_limit(5m)
-  access_test.run(with_server, set_up_estimator, [
-    :shared("/products"),
-    :shared("GET /catalog"),
-    :untested("PUT /catalog"),  // Only staff can call these, which other tests check.
-    :untested("/accounts/*"),
-  ])
+  access_test.run(
+    with_server,
+    set_up_estimator,
+    [
+      :shared("GET /products"),
+      :shared("GET /catalog"),
+      :untested("PUT /catalog"),  // Only staff can call these, which other tests check.
+      :untested("/accounts/*"),
+    ],
+    read_rows: test_db.rows,
+  )
 }
 
 fn loft() -> Text {
