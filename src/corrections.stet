@@ -1,7 +1,8 @@
 // Staff correct one product's price, between imports.
 import error
 import json { Json }
-import server/db { Tx }
+import sql
+import server/db { Db, Tx }
 import server/http { Staff }
 import server/verbs { Verbs }
 import ./access
@@ -17,11 +18,39 @@ pub fn add_routes(edit router: http.Router<Text>) {
 data Correction is Json { sku: Text, price: Price }
 
 fn correct_price(staff: Staff<Text>, correction: Correction) -> Product {
+  // It's saved as it was sent, in one transaction, and the reply waits until that has committed.
+  claim db.transaction.calls.size <= 1
+  claim before save(_, _, saved) { saved == correction }
+  claim if succeeds { db.transaction returned _ and save returned result }
+
   db.transaction(tx => save(staff, edit tx, correction))
 }
 
 fn save(staff: Staff<Text>, edit tx: Tx, correction: Correction) -> Product {
-  stored = error.found(tx.find<Product>(access.products(), correction.sku))
+  // The reply is the product that was found, at the new price.
+  claim if succeeds {
+    any find(_, sku) returned found {
+      sku == correction.sku and result == Product { ..found, price: correction.price }
+    }
+  }
+
+  // A price that differs is saved.
+  claim if succeeds {
+    after find(_, _) returned found { found.price == correction.price or Tx.save called }
+  }
+
+  // Only that product is saved, with only its price changed, and after the catalog's version.
+  claim Tx.save.calls.size <= 1
+  claim before Tx.save<access.Products, sql.Everyone, Product>(_, _, was, now) {
+    find(sku: correction.sku) returned was
+      and now == Product { ..was, price: correction.price }
+      and access.catalog_for_staff called
+      and Tx.must_change called
+  }
+
+  claim never uses Db except [Tx.find, Tx.one, Tx.must_change, Tx.save]
+
+  stored = find(edit tx, correction.sku)
   if stored.price == correction.price { return stored }
 
   // The version is what tells each server and client that its copy of the catalog is stale. It's
@@ -34,6 +63,8 @@ fn save(staff: Staff<Text>, edit tx: Tx, correction: Correction) -> Product {
   tx.save(access.products_for_staff(staff), stored, corrected)
   corrected
 }
+
+fn find(edit tx: Tx, sku: Str) -> Product { error.found(tx.find<Product>(access.products(), sku)) }
 
 // The last version and the correction settle every price, so the other products needn't be read.
 fn next_version(last: Str, correction: Correction) -> Text {

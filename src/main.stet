@@ -9,6 +9,7 @@ import system
 import server/config
 import server/db { Db, Tx }
 import server/http
+import server/owned
 import server/tables
 import ./access { Role }
 import ./accounts
@@ -43,6 +44,17 @@ claim never uses tables.OfParent.whole
 claim never uses tables.Unowned.whole except [catalog.save, corrections.save]
 claim before catalog.save(_, _, _) inside db.bulk_transaction { true }
 claim before corrections.save(_, _, _) inside db.transaction { true }
+
+// Every route writes products as a caller who was let in to that request as staff.
+claim before access.products_for_staff(staff) inside http.run_route {
+  any http.Call<http.Staff<Text>>.verified returned admitted { admitted.id == staff.id }
+}
+
+claim never uses owned.Whole.for_staff except [
+  access.products_for_staff,
+  access.catalog_for_staff,
+  access.accounts_for_staff,
+]
 
 fn add_routes(edit router: http.Router<Text>) {
   accounts.add_routes(edit router)
