@@ -42,7 +42,7 @@ None.
 - A correction that changes a price gives the catalog a new version and ETag, and one that doesn't leaves them alone. A version always means the same products at the same prices, but after corrections the same prices may come under another version.
 - A name or a SKU can't have a NUL character. That gets 400, which doesn't say which line has it.
 - `GET /healthz` doesn't ask the database, so it gives 200 while that's down and other routes give 503.
-- The compressed catalog is kept in memory. After a correction, a restart or another server's import, a server compresses it once, when it's first asked. A catalog of under 1 KB is sent as it is.
+- The compressed catalog is kept in memory. After a correction, a restart or another server's import, a server compresses it once, when it's first asked. While corrections come faster than it can be compressed, fetches of it queue up. A catalog of under 1 KB is sent as it is.
 - Staff have their own jobs, and can't see anyone else's. If a job is saved twice at once, one whole version wins.
 - Staff may issue a token for any account but the admin's, and so could act as its owner. That ends the owner's own token.
 - The number of jobs isn't private. They're numbered from one counter, so the gaps in my ids count the jobs that others have added.

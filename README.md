@@ -1,6 +1,6 @@
 # Pack Size Purchase Planner
 
-An HTTP service on Postgres that turns a building job's takeoff into the cheapest packs that cover it. Staff import a supplier's catalog. Estimators search it, save jobs room by room, and download their shopping lists and what each room costs.
+An HTTP service on Postgres that turns a building job's takeoff into the cheapest packs that cover it. Staff import a supplier's catalog, and correct its prices. Estimators search it, save jobs room by room, and download their shopping lists and what each room costs.
 
 ## Running it
 `stet build` writes the program to tmp/main. It needs Postgres 14 or later, and creates its own tables.
@@ -55,6 +55,17 @@ room,material,unit,quantity,waste,cost
 "Bedroom","Trim","m","12","'1/10","31.20"
 ```
 
+## Correcting a price
+Between imports, staff can change one product's price. The SKU has to be exactly as a search shows it.
+
+    curl 127.0.0.1:8080/products -X PATCH --oauth2-bearer $ADMIN_TOKEN --json '{"sku": "B-10", "price": 90.00}'
+
+```json
+{"sku":"B-10","name":"Plasterboard bundle","material":"Board","unit":"m2","pack_size":28.8000,"price":90.00}
+```
+
+Searches, the catalog and every job's costs then use the new price, so the loft now buys 17 sheets and no bundle. It lasts until that product is corrected again, or until the next import.
+
 ## Routes
 All but `GET /healthz` need a bearer token.
 
@@ -65,6 +76,7 @@ All but `GET /healthz` need a bearer token.
 | `PUT /catalog` | Staff replace the whole catalog from CSV |
 | `GET /catalog` | The whole catalog as JSON, gzipped if the client accepts that, with an ETag |
 | `GET /products?filter=&sort=` | Searches on `material`, `unit`, `price`, `pack_size`, `name` and `sku` |
+| `PATCH /products` | Staff correct the `price` of one `sku`. An unknown SKU gets 404, and a price that an import would refuse gets 400 |
 | `POST /jobs`, `GET /jobs` | Adds a job, or lists your own |
 | `GET`, `PUT`, `DELETE /jobs/:id` | Shows, replaces or deletes one |
 | `GET /jobs/:id/shopping-list` | An entry in `materials` for each material and unit, then the cost of each of the `rooms`, and the `total` |
@@ -102,7 +114,9 @@ NOTES.md has the limits and the finer rules.
 - Reordering an entry's lines, or splitting one at the same waste, doesn't change its quantity needed. That the same packs are then bought is only tested.
 - A takeoff's lines are checked as a job is saved. The check fails exactly when a line repeats a room, material and unit, or takes its entry's sum over the limit. Which line and code it gives is only tested.
 - Every route reaches jobs and their lines only as the caller who signed in to that request, even if they're staff.
-- Only an import writes the catalog. It does so in one transaction, and a server doesn't keep the new catalog until that has committed.
+- Only an import or a correction writes the catalog, each in one transaction. A server doesn't keep an imported catalog until that has committed.
+- Every route writes products only as a caller who was let in to that request as staff. Which accounts are let in as staff is only tested.
+- A correction saves at most one product, which is the one that was found for its SKU with just the price changed. It succeeds only once its transaction has committed, and replies with that product at the new price. Finding the product is only tested, and so is that a refusal changes nothing.
 - `GET /catalog` only sends a version that it has just read from the database. When it loads the products, it reads them and the version in one snapshot.
 - A shopping list reads its job, its products and the catalog's version in one snapshot, and its entries, lines, rooms and total are the plan made from those.
 
@@ -121,6 +135,8 @@ NOTES.md has the limits and the finer rules.
 - That the largest sizes and prices don't overflow the search.
 - That an account has just one working token.
 - Catalog searches, compressing once, imports that race or fail partway, and reads during an import.
+- That a changed price gives the catalog a new version, so that no server or client keeps a stale copy. Corrections are compared with a plain model, among imports and restarts, and are tried in races and under faults.
 - That no reply to another estimator or to staff depends on what's in my jobs, and that they can't change them.
 - The largest catalog with the largest job, on two real servers (test/largest.py). On four cores, importing 200,000 products takes about 5 s, and planning 1,000 lines from them about 2 s.
+- Corrections to 200,000 products on two real servers, many at once and during an import (test/corrections.py). One takes a few milliseconds unless it waits for an import, and each server's next `GET /catalog` about half a second.
 - Entries, shares and rooms on real servers, against Python's fractions (test/rooms.py). One material in 1,000 rooms, with the longest names and 1,000 different denominators, takes under a second to save or to plan.
