@@ -64,7 +64,7 @@ Between imports, staff can change one product's price. The SKU has to be exactly
 {"sku":"B-10","name":"Plasterboard bundle","material":"Board","unit":"m2","pack_size":28.8000,"price":90.00}
 ```
 
-Searches, the catalog and every job's costs then use the new price, so the loft now buys 17 sheets and no bundle. It lasts until that product is corrected again, or until the next import.
+Searches, the catalog and every job's costs then use the new price, so the loft's board goes from 151.50 to 156.50. A correction lasts until that product is corrected again, or until the next import.
 
 ## Routes
 All but `GET /healthz` need a bearer token.
