@@ -106,19 +106,19 @@ NOTES.md has the limits and the finer rules.
 
 **Proved,** of every refusal. It's for an entry whose earlier entries could all be bought, it names that entry's first line whose quantity isn't 0, and:
 - For `no_product`, no product is of its material and unit.
-- For `too_costly`, one is, but every mix would take the total over its limit.
-- For `too_many_mixes`, it has several products, and covering it with just the dearest would cost over 50,000.00 divided by their number. So with 10 products, an entry is never refused this way if each alone would cover it for 5,000.00 or less. Above that the search seldom gives up, but that's only tested.
+- For `too_costly`, every mix of its products would take the total over its limit.
+- For `too_many_mixes`, it has several products, and covering it with one of them alone would cost over 50,000.00 divided by their number. So with 10 products, an entry is never refused this way if each alone would cover it for 5,000.00 or less. Above that, even an ordinary job may be refused: REVIEWS.md has one with 18 products.
 
 **Also proved:**
 - A material's mix doesn't depend on the order of the products, even in a tie, as long as their SKUs differ.
 - Reordering an entry's lines, or splitting one at the same waste, doesn't change its quantity needed. That the same packs are then bought is only tested.
 - A takeoff's lines are checked as a job is saved. The check fails exactly when a line repeats a room, material and unit, or takes its entry's sum over the limit. Which line and code it gives is only tested.
-- Every route reaches jobs and their lines only as the caller who signed in to that request, even if they're staff.
+- A request reaches only the jobs of the account whose token it has, even if that's staff. But staff can issue a token for any account except the admin's, and so get at its jobs.
 - Only an import or a correction writes the catalog, each in one transaction. A server doesn't keep an imported catalog until that has committed.
-- Every route writes products only as a caller who was let in to that request as staff. Which accounts are let in as staff is only tested.
-- A correction saves at most one product, which is the one that was found for its SKU with just the price changed. It succeeds only once its transaction has committed, and replies with that product at the new price. Finding the product is only tested, and so is that a refusal changes nothing.
-- `GET /catalog` only sends a version that it has just read from the database. When it loads the products, it reads them and the version in one snapshot.
-- A shopping list reads its job, its products and the catalog's version in one snapshot, and its entries, lines, rooms and total are the plan made from those.
+- Only a caller who is signed in as staff can change products. Which accounts count as staff is only tested.
+- A correction saves the product that it found, with just the price changed, and replies with that once it has committed. It's only tested that it finds the right product, that it changes nothing else in the products, and that a refusal changes nothing.
+- `GET /catalog` gives the version that it has just read from the database. When it loads the products, it reads them and the version at one moment. That the products it sends are that version's is only tested.
+- A shopping list reads its job, its products and the catalog's version at one moment, and its entries, lines, rooms and total are the plan made from those.
 
 **Where the proofs stop:**
 - The claims on a plan don't cover a call that overflows or runs out of time or memory. That request gets an error, and not a wrong list.
@@ -131,7 +131,7 @@ NOTES.md has the limits and the finer rules.
 - The size of each unit's step, reading fractions and CSV, loading a job and its products, and writing the JSON and the CSV. Costs are compared with a plain search at real sizes, both in the planner and from an import through to a shopping list.
 - That a job from before rooms still opens, and buys the same packs.
 - Names beyond ASCII, in takeoffs and searches.
-- That the search finishes for suppliers who charge by the unit, with up to 50 sizes and discounts for bundles and pallets.
+- That the search finishes for a sample of suppliers who charge by the unit, with up to 50 sizes and discounts for bundles and pallets. For some others like them, it doesn't.
 - That the largest sizes and prices don't overflow the search.
 - That an account has just one working token.
 - Catalog searches, compressing once, imports that race or fail partway, and reads during an import.
