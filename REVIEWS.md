@@ -56,3 +56,40 @@ All of it was on the built program, with two servers on one database.
 - Plans: 900 lines of 300 materials, after 200 corrections, against exact fractions and a plain search, with both CSVs adding up to the total. Also 200,000 products of one material, and 1,000 lines with the longest names.
 - Searches: 18 filters, and paging through 13 sort orders with many ties and odd text.
 - Jobs: another estimator's and staff's attempts to reach one, 20 repeats of one request at once, and 40 saves of one job from 20 callers.
+
+## 2027-01-07, second review, at 114450e
+I looked where the review above didn't, and found no new bug. Its bug is still open, and has a second symptom.
+
+### More on the open bug: a list can time out, though each of its materials can be planned
+Import the 18 products above 40 times over, as the materials M0 to M39, each with its own SKUs. Save a job with a line for each material, of 146 m2 with waste 1/10, and ask for its shopping list.
+
+**The right answer** costs 922,758.80, which is 23,068.97 for each. A plain table, worked out afresh for each material, takes 1.6 s in all.
+
+**The program** plans one such line in 2.3 s and 20 in 41 s. With 40 it gives 504 after a minute. So a fix should be timed on this job too, as well as ending the 422.
+
+I built this from a quantity that's known to be slow. Of about 10,000 random jobs of one material, none was refused, and the slowest took about 2 s.
+
+### For the owner to decide
+README.md or NOTES.md allows each of these, or is silent. I saw each happen.
+- **Ditto marks can drop a product from an import.** In CSV, two lone `"` cells enclose all that's between them. So this file gets 200 with two products, and a job of 28 m2 buys two B-5 for 92.00, and not one B-10 for 85.00. The reply's count is the only sign.
+
+  ```csv
+  sku,name,material,unit,pack_size,price,note
+  B-1,Plasterboard sheet,Board,m2,2.88,9.50,In stock
+  B-5,Plasterboard pack,Board,m2,14.4,46.00,"
+  B-10,Plasterboard bundle,Board,m2,28.8,85.00,"
+  ```
+- **A token that was just replaced can win its account back.** A member of staff began `POST /accounts/:id/token` for their own account, and held back the body's last byte. The admin replaced their token, and a second later they finished the request. They got a new token, with which they changed a price, and the admin's replacement got 401. After a wait of 3 s it fails. An import that was begun before the replacement went through too.
+- **A server that hangs during an import holds up the others.** I paused one partway. On the other, a correction got 503 after 30 s, and an import and a `GET /catalog` each waited five minutes. That server had yet to compress an earlier correction. Searches still worked, and the catalog stayed whole.
+- **Spaces inside a material's name count.** Bundles of `Oak board` that were written with two spaces, or a no-break space, were passed over, so 10 m2 cost 100.00 and not 50.00. Spaces around a search's text are dropped, so `material contains " board"` finds Cardboard.
+- **A pack size of `1.000` pieces is read as one,** though some suppliers write a thousand that way. `"1,000"` is refused.
+- **`If-Match` is ignored** on `PUT /catalog` and `PUT /jobs/:id`. So a client can't keep an old copy from overwriting a newer one.
+
+### What else I tried, and found right
+All of it was on the built program and Postgres, with two servers where that mattered.
+- Plans: timber in meters and feet, fixings, bricks, carpet rolls, prices with a fee or ending in .99, and pallets of standard sheets. I checked 1,200 of the last against a plain table. A list that's abandoned or times out stops using the CPU, and four slow ones didn't hold up another estimator's.
+- Jobs: about 50 odd quantities, fractions, bodies and ids, 32 estimators saving at once, and 200 races of replacing, deleting and planning one job. Also one `idempotency-key` from two callers, after a delete, and on the largest job.
+- Imports: 18 ways to write a number, cells of several lines, other encodings and separators, eight imports at once, and SIGTERM or cut database connections partway.
+- The catalog: 200,000 products with names that nearly fill the 32 MiB, 200 fetches at once, and 11 sets of headers for compression and caching. A server's memory peaked at 2.1 GB, with 30 of the largest lists at once.
+- Searches: 60 odd filters, and paging by 200-character names from seven ranges of Unicode. If a page's sort values are very long, and an import then drops its last product, the next page gets a 400 that says to start again. NOTES.md doesn't mention that.
+- Downloads: 35 names that look like formulas, numbers or dates, in both CSVs. I read the files, but had no spreadsheet to open them in.
