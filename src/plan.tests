@@ -77,6 +77,46 @@ test "sheets that are sold by the square meter, and by the pallet at 5% off, are
   expect for_takeoff([line("Board", :m2, 1_407.33)], sheets).total == 60_166.35
 }
 
+// Each size of Panel is sold at one price per square meter, and by the pallet of 100 at 5% off.
+fn panels(sizes: [Int], cents_per_m2: Int) -> List<Product> {
+  var products = List<Product>()
+  for at, size in sizes {
+    cents = (size * cents_per_m2 + 5_000) / 10_000
+    products.push(offer("S{at}", "Panel", :m2, Amount.units(size), Money.units(cents)))
+    products.push(offer("P{at}", "Panel", :m2, Amount.units(size * 100), Money.units(cents * 95)))
+  }
+
+  products
+}
+
+fn cost_with_a_tenth_more(quantity: Quantity, products: [Product]) -> Cost {
+  waste = Waste.read("1/10") else panic("that's a fraction")
+  for_takeoff([Line { material: "Panel", unit: :m2, quantity, waste }], products).total
+}
+
+test "an ordinary job is planned from nine sizes of sheet and their pallets" {
+  set_time_limit(120s)
+  products = panels([8788, 9065, 9782, 11234, 13311, 16704, 16830, 17063, 35624], 14_985)
+  expect cost_with_a_tenth_more(150, products) == 23_728.30
+  expect cost_with_a_tenth_more(147, products) == 23_233.81
+  expect cost_with_a_tenth_more(146, products) == 23_068.97
+  expect cost_with_a_tenth_more(5_000, products) == 782_952.95
+}
+
+test "an ordinary job is planned from 50 sizes of sheet and their pallets" {
+  set_time_limit(120s)
+  sizes = [
+    8284, 8953, 9057, 9398, 9543, 9682, 10192, 10868, 11980, 12405, 12890, 13748, 14998, 15140,
+    16435, 16822, 16838, 17293, 18208, 18255, 18848, 20701, 20818, 21011, 21707, 21849, 22256,
+    23022, 23223, 23266, 23775, 24209, 24423, 24948, 25493, 25822, 26187, 26954, 27283, 28896,
+    29295, 29904, 30334, 30902, 31809, 32053, 32468, 32553, 33030, 35676,
+  ]
+  products = panels(sizes, 11_950)
+  expect cost_with_a_tenth_more(108, products) == 13_546.96
+  expect cost_with_a_tenth_more(124, products) == 15_530.03
+  expect cost_with_a_tenth_more(148, products) == 18_549.66
+}
+
 // The claims say that a plan is the cheapest, but above a small cost they'd allow a refusal.
 test "a supplier who charges by the unit, with discounts for bulk, always gets a plan" {
   set_time_limit(120s)

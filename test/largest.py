@@ -137,6 +137,20 @@ def check_pallets():
     assert plan["total"] == 100 * Fraction("24367.50")  # from a plain search, which is too slow to run here
 
 
+def check_many_slow_materials():
+    """Each of 40 materials is one that takes seconds to search: nine sheets, and their pallets."""
+    sizes = [8788, 9065, 9782, 11234, 13311, 16704, 16830, 17063, 35624]
+    sheets = [(size, (size * 14_985 + 5_000) // 10_000) for size in sizes]
+    packs = sheets + [(size * 100, cents * 95) for size, cents in sheets]
+    read_json(import_catalog(FIRST, [
+        f"S{number}-{at},s,M{number},m2,{size / 10_000},{cents / 100}"
+        for number in range(40) for at, (size, cents) in enumerate(packs)
+    ]))
+    takeoff = [{"material": f"M{n}", "unit": "m2", "quantity": 146, "waste": "1/10"} for n in range(40)]
+    job = read_json(add_job(takeoff), 201)["id"]
+    assert read_json(call("GET", f"{FIRST}/jobs/{job}/shopping-list"))["total"] == Fraction("922758.80")
+
+
 def check_hard_material():
     """Large, unrelated sizes at exactly one price per meter leave the search nothing to rule out."""
     sizes = rng.sample(range(500_000_000, 1_000_000_000, 2), 40)
@@ -152,4 +166,5 @@ with two_servers():
     check_racing_imports()
     check_reads_during_imports()
     check_pallets()
+    check_many_slow_materials()
     check_hard_material()
