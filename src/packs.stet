@@ -41,8 +41,9 @@ pub spec fn is_sold(catalog: [Product], material: Str, unit: Unit) -> Bool {
   any product in catalog { product.is_for(material, unit) }
 }
 
-// The search can only give up if there are several products, and their number times the cents that
-// one of them would cost alone is over 5 million. It seldom does even then.
+// An entry is only refused for too many mixes if it has over 100 products, or needs over 500 m2,
+// 500 m or 5,000,000 pieces. It also has to have several products, whose number times the cents
+// that one of them would cost alone is over 5 million. It's seldom refused even then.
 pub spec fn has_many_mixes(
   catalog: [Product],
   material: Str,
@@ -50,7 +51,8 @@ pub spec fn has_many_mixes(
   needed: Quantity,
 ) -> Bool {
   choices = catalog.count(product => product.is_for(material, unit))
-  choices >= 2 and any product in catalog {
+  is_large = choices > 100 or if unit == :piece { needed > 5_000_000 } else { needed > 500 }
+  is_large and choices >= 2 and any product in catalog {
     product.is_for(material, unit)
       and choices * (needed.units.ceil_div(product.pack_size.units) * product.price.units)
         > 5_000_000
