@@ -8,7 +8,7 @@ None.
 2. I'm never short: the packs for an entry cover the quantity needed.
 3. I never buy a spare pack: take any one away, and the quantity is no longer covered.
 4. I only get packs of the material that I asked for, in its kind of unit. An area never turns into lengths.
-5. No other mix of the catalog's packs covers the quantity for less money.
+5. No other mix of the catalog's packs covers the quantity for less money. If an entry has at most 100 products, and needs at most 500 m2, 500 m or 5,000,000 pieces, I'm never refused for too many mixes.
 6. I see one whole catalog: the latest import, with every correction since. An import that fails changes nothing.
 7. No other estimator can see or change my jobs.
 8. The shares of an entry add up to its cost, and the rooms add up to the total, to the cent. No share is a whole cent or more from its exact proportion.
@@ -31,7 +31,7 @@ None.
 - Lengths and areas are simply added up. Offcuts are the waste factor's job, and there's no cutting plan.
 - A shopping list isn't stored. It uses the catalog of the moment, and its JSON gives that catalog's version.
 - If several mixes tie for the lowest price, any may be chosen, but the same job and catalog always get the same one, whatever the order of the catalog's rows.
-- The planner never settles for a dearer mix. It searches under a ceiling on an entry's cost, which it raises until a mix fits. After 5 million tries under one ceiling it refuses the whole list with `too_many_mixes`, which takes many sizes at almost exactly one price per unit. A list that takes over a minute in all gets 504.
+- The planner never settles for a dearer mix. It searches under a ceiling on an entry's cost, which it raises until a mix fits. Within rule 5's limit, a slow search gives way to a table of every amount's price, and the entry takes up to about a second. So it does for more products, if the quantity is smaller in proportion. Otherwise, after 5 million tries under one ceiling it refuses the whole list with `too_many_mixes`, which takes many sizes at almost exactly one price per unit. A list that takes over a minute in all gets 504.
 - Prices are in one currency, which isn't named. A price may be 0.
 - In a search, only `material` matches as it does in a takeoff. For other fields `=` is exact, so `unit = "M2"` finds nothing, and `contains` and `starts_with` only ignore the case of A to Z.
 - Each page of a search comes from one catalog. If there's an import between two pages, the second comes from the new one. The same goes for a correction, so a search that's sorted by price may show that product twice or miss it.

@@ -89,6 +89,7 @@ All but `GET /healthz` need a bearer token.
 - A filter has `=`, `!=`, `<`, `<=`, `>`, `>=`, `in (…)`, `contains`, `starts_with`, `and`, `or` and `not`. A sort is like `material,-price`.
 - Searches and the list of jobs come in pages of up to 100. Pass `limit` for fewer, and a page's `next` as `after`.
 - An error is JSON with an `error`, and where they apply a `code` and a `field`. A shopping list that can't be made gets 422, with the line as its `field`, and the code `no_product`, `too_many_mixes` or `too_costly`.
+- An entry never gets `too_many_mixes` if it has at most 100 products and needs at most 500 m2, 500 m or 5,000,000 pieces, with its waste.
 
 NOTES.md has the limits and the finer rules.
 
@@ -107,7 +108,7 @@ NOTES.md has the limits and the finer rules.
 **Proved,** of every refusal. It's for an entry whose earlier entries could all be bought, it names that entry's first line whose quantity isn't 0, and:
 - For `no_product`, no product is of its material and unit.
 - For `too_costly`, every mix of its products would take the total over its limit.
-- For `too_many_mixes`, it has several products, and covering it with one of them alone would cost over 50,000.00 divided by their number. So with 10 products, an entry is never refused this way if each alone would cover it for 5,000.00 or less. Above that, even an ordinary job may be refused: REVIEWS.md has one with 18 products.
+- For `too_many_mixes`, it has over 100 products, or needs over 500 m2, 500 m or 5,000,000 pieces. It also has several products, and covering it with one of them alone would cost over 50,000.00 divided by their number.
 
 **Also proved:**
 - A material's mix doesn't depend on the order of the products, even in a tie, as long as their SKUs differ.
@@ -131,8 +132,8 @@ NOTES.md has the limits and the finer rules.
 - The size of each unit's step, reading fractions and CSV, loading a job and its products, and writing the JSON and the CSV. Costs are compared with a plain search at real sizes, both in the planner and from an import through to a shopping list.
 - That a job from before rooms still opens, and buys the same packs.
 - Names beyond ASCII, in takeoffs and searches.
-- That the search finishes for a sample of suppliers who charge by the unit, with up to 50 sizes and discounts for bundles and pallets. For some others like them, it doesn't.
-- That the largest sizes and prices don't overflow the search.
+- That larger entries are planned too, for a sample of suppliers who charge by the unit, with up to 50 sizes and discounts for bundles and pallets. Some others like them may be refused.
+- That the largest sizes and prices don't overflow the search or the table that it falls back on, and how long they take.
 - That an account has just one working token.
 - Catalog searches, compressing once, imports that race or fail partway, and reads during an import.
 - That a changed price gives the catalog a new version, so that no server or client keeps a stale copy. Corrections are compared with a plain model, among imports and restarts, and are tried in races and under faults.

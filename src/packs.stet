@@ -2,8 +2,9 @@
 import json { Json }
 import ./cheapest
 import ./measure { Quantity, Unit }
-import ./mixes { Pack, can_buy, mix_price, mix_size }
+import ./mixes { Pack, can_buy, is_cheapest, mix_price, mix_size, price_alone }
 import ./product { Product, material_key }
+import ./tabled
 
 part proofs/packs
 
@@ -84,7 +85,7 @@ pub fn choose(catalog: [Product], material: Str, unit: Unit, needed: Quantity) -
   if offers.is_empty() { fail Refusal.no_product }
   packs = offers.map(offer => Pack { size: offer.pack_size.units, price: offer.price.units })
   prove packs.size == catalog.count(product => product.is_for(material, unit))
-  counts = cheapest.count_packs(packs, needed.units) catch _ { fail Refusal.too_many_mixes }
+  counts = count_packs(packs, needed.units, unit.step.units) catch _ { fail Refusal.too_many_mixes }
   prove are_packs_of(packs, offers)
   prove every rival: List<Purchase> {
     if are_from(rival, catalog, material, unit) and covered(rival) >= needed.units {
@@ -96,6 +97,33 @@ pub fn choose(catalog: [Product], material: Str, unit: Unit, needed: Quantity) -
 
   proof purchases_are_the_mix(as_purchases(offers, counts), offers, packs, counts)
   fit(offers, counts, needed)
+}
+
+// One of the search's tries takes about as long as this much of the table's work.
+const work_per_try = 500
+
+// This many tries take a few milliseconds, which isn't worth cutting short.
+const min_tries = 10_000
+
+// The search is nearly always quicker, so it goes first. If a table can be made, that takes over
+// once the search has run about as long as the table will.
+fn count_packs(packs: [Pack], needed: Size, step: Size) -> List<Size> {
+  require packs.size >= 1, step >= 1
+  proved require cheapest.is_in_order_of_value(packs)
+  proved require every pack in packs { pack.size % step == 0 and pack.price <= 1_000_000_000 }
+  claim if succeeds {
+    result.size == packs.size and is_cheapest(packs, result, needed)
+  }
+
+  claim if fails { packs.size > 100 or needed > 5_000_000 * step }
+  claim if fails {
+    packs.size >= 2 and any pack in packs { packs.size * price_alone(pack, needed) > 5_000_000 }
+  }
+
+  work = tabled.work(packs.size, needed, step) else return cheapest.count_packs(packs, needed)
+  cheapest.count_packs(packs, needed, most_tries: max(work / work_per_try, min_tries)) catch _ {
+    tabled.count_packs(packs, needed, step)
+  }
 }
 
 // Even in a tie, the order of the catalog's rows doesn't change the mix.

@@ -117,7 +117,7 @@ test "an ordinary job is planned from 50 sizes of sheet and their pallets" {
   expect cost_with_a_tenth_more(148, products) == 18_549.66
 }
 
-// The claims say that a plan is the cheapest, but above a small cost they'd allow a refusal.
+// The claims say that a plan is the cheapest, but for a large entry they'd allow a refusal.
 test "a supplier who charges by the unit, with discounts for bulk, always gets a plan" {
   set_time_limit(120s)
   var rng = random.new(u64(each(0..150)))

@@ -151,6 +151,23 @@ def check_many_slow_materials():
     assert read_json(call("GET", f"{FIRST}/jobs/{job}/shopping-list"))["total"] == Fraction("922758.80")
 
 
+def check_largest_tables():
+    """100 even sizes at exactly one price defeat the search, in the largest entries that can't be refused."""
+    sizes = rng.sample(range(400_000, 800_000, 2), 100)
+    steps = {"m2": 10_000, "m": 10_000, "piece": 1}
+    read_json(import_catalog(FIRST, [
+        f"H{unit}{n},h,Hard,{unit},{n / steps[unit]},{n}" for unit in UNITS for n in sizes]))
+    reached = 1  # A bit for each amount that some mix holds exactly.
+    for size in sizes:
+        for _ in range(13):
+            reached |= (reached << size) & ((1 << 6_000_000) - 1)
+    for needed in (4_999_999, 5_000_000):
+        takeoff = [{"material": "Hard", "unit": unit, "quantity": needed / steps[unit], "waste": "0"} for unit in UNITS]
+        plan = read_json(call("GET", f"{FIRST}/jobs/{read_json(add_job(takeoff), 201)['id']}/shopping-list"))
+        least = next(amount for amount in range(needed, 6_000_000) if reached >> amount & 1)
+        assert [material["cost"] for material in plan["materials"]] == [least] * 3
+
+
 def check_hard_material():
     """Large, unrelated sizes at exactly one price per meter leave the search nothing to rule out."""
     sizes = rng.sample(range(500_000_000, 1_000_000_000, 2), 40)
@@ -167,4 +184,5 @@ with two_servers():
     check_reads_during_imports()
     check_pallets()
     check_many_slow_materials()
+    check_largest_tables()
     check_hard_material()
