@@ -30,8 +30,8 @@ test "an import that fails changes nothing" {
   with_server(() => {
     _ = import_catalog(["A,Trim,Trim,m,1,1"])
 
-    // The first is refused as it's read. Only the database refuses the second, for its NUL.
-    for bad in ["C,Trim,Trim,m,0,1", "C,Tr\0im,Trim,m,1,1"] {
+    // Only the database refuses the last, for its NUL. The others are refused as they're read.
+    for bad in ["C,Trim,Trim,m,0,1", "C,\",Trim,m,1,1\nD,\",Trim,m,1,1", "C,Tr\0im,Trim,m,1,1"] {
       expect import_catalog(["B,Trim,Trim,m,1,1", bad]).status() == 400
       expect listed() == "A"
     }

@@ -72,3 +72,33 @@ test "a file whose last quote isn't closed is refused, and a closed one may span
   expect refusal("{header}A,Trim,Trim,m,1,1\nB,\"Trim\n").starts_with("400")
   expect read("{header}A,\"Trim\r\noak\",Trim,m,1,1")[0].name == "Trim\r\noak"
 }
+
+test "ditto marks in place of a name are refused, and don't hide a product" {
+  file = """
+    {header}B-1,Sheet,Board,m2,2.88,9.50
+    B-5,",Board,m2,14.4,46.00
+    B-10,",Board,m2,28.8,85.00
+    """
+  expect refusal(file).starts_with("400 line 3 ")
+}
+
+fn with_notes(rows: [Str], ending: Str) -> Text {
+  "{header.trim()},note{ending}{rows.join(ending)}{ending}"
+}
+
+test "so are ditto marks in a column of notes, but a note may have several lines" {
+  ending = each("\n", "\r\n")
+  dittos: List<Str> = [
+    "B-1,Sheet,Board,m2,2.88,9.50,In stock",
+    `B-5,Pack,Board,m2,14.4,46.00,"`,
+    `B-10,Bundle,Board,m2,28.8,85.00,"`,
+  ]
+  expect refusal(with_notes(dittos, ending)).starts_with("400 line 3 ")
+
+  long_note: List<Str> = [
+    `B-1,Sheet,Board,m2,2.88,9.50,"In stock`,
+    `Call first"`,
+    "B-10,Bundle,Board,m2,28.8,85.00,",
+  ]
+  expect read(with_notes(long_note, ending)).map(product => copy product.sku) == ["B-1", "B-10"]
+}
