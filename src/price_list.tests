@@ -102,3 +102,71 @@ test "so are ditto marks in a column of notes, but a note may have several lines
   ]
   expect read(with_notes(long_note, ending)).map(product => copy product.sku) == ["B-1", "B-10"]
 }
+
+// What a supplier might put in a cell, with no thought for CSV's quoting.
+table Scrawl | text: Str {
+  word       | "Board"
+  ditto      | `"`
+  padded     | `"  `
+  inches     | `4"`
+  quoted     | `"a, b"`
+}
+
+test "whatever is in a supplier's cells, every row is imported as its own product, or none is" {
+  var file = "first,{header.trim()},last\n"
+  for row in 1..=2 {
+    (first, name, last) = (each(Scrawl.all).text, each(Scrawl.all).text, each(Scrawl.all).text)
+    file.add("{first},B-{row},{name},Board,m2,{row},{row},{last}\n")
+  }
+
+  products = read(file) catch e {
+    expect e.status == 400
+    return
+  }
+
+  expect products.map(product => "{product.sku} at {product.price}")
+    == ["B-1 at 1.00", "B-2 at 2.00"]
+}
+
+table Piece | text: Str {
+  letter    | "a"
+  comma     | ","
+  quote     | `""`
+  space     | " "
+  tab       | "\t"
+  no_break  | "\u{a0}"
+  lf        | "\n"
+  crlf      | "\r\n"
+}
+
+type Cell = List<Piece> where it.size <= 4
+
+// Each row, including the header, has a quoted cell at either end.
+test "a quoted cell is refused by its first line just if it spans lines and begins like a ditto" (
+  cells: [Cell; 6],
+  has_byte_order_mark: Bool,
+) {
+  between: List<Str> = [
+    ",{header.trim()},",
+    "\n",
+    ",A,a,Trim,m,1,1,",
+    "\r\n",
+    ",B,b,Trim,m,1,1,",
+    "",
+  ]
+  var file: Text = if has_byte_order_mark { "\u{feff}" } else { "" }, bad_lines = List<Int>()
+  for at, cell in cells {
+    first = cell.first_where(piece => piece is not :space | :tab | :no_break)
+    if cell.any(piece => piece is :lf | :crlf) and first is some(:comma | :lf | :crlf) {
+      bad_lines.push(file.count("\n") + 1)
+    }
+
+    file.add("\"{cell.map(piece => piece.text).join("")}\"{between[at]}")
+  }
+
+  if bad_lines.first() is some(line) {
+    expect refusal(file).starts_with("400 line {line} ")
+  } else {
+    expect read(file).map(product => copy product.sku) == ["A", "B"]
+  }
+}
