@@ -84,6 +84,7 @@ All but `GET /healthz` need a bearer token.
 | `GET /jobs/:id/rooms.csv` | Each line with its room and its cost, for a spreadsheet |
 
 - A unit is `m2`, `m` or `piece`. Quantities and pack sizes have up to four decimal places, and prices two.
+- An import gets 400 if a quoted cell runs over several lines and its opening quote is followed, spaces aside, by a comma or the end of the line. That's how a ditto mark (a lone `"`) looks, which would swallow the rows up to the next one. It goes for any column, and the error names the line where the cell begins. Other cells may have several lines.
 - A line's `room` is optional. Lines may share a material and unit if their rooms differ.
 - An entry has its `material` and `unit`, its `lines` with each one's `cost`, the quantity `needed`, the `purchases`, what they've `covered` and their `cost`. If it has just one line, that's also its `takeoff`. In `rooms`, the lines without a room come under null.
 - A filter has `=`, `!=`, `<`, `<=`, `>`, `>=`, `in (…)`, `contains`, `starts_with`, `and`, `or` and `not`. A sort is like `material,-price`.
@@ -131,6 +132,7 @@ NOTES.md has the limits and the finer rules.
 **Only tested:**
 - The size of each unit's step, reading fractions and CSV, loading a job and its products, and writing the JSON and the CSV. Costs are compared with a plain search at real sizes, both in the planner and from an import through to a shopping list.
 - That a job from before rooms still opens, and buys the same packs.
+- That ditto marks and other stray quotes never drop a row from an import.
 - Names beyond ASCII, in takeoffs and searches.
 - That larger entries are planned too, for a sample of suppliers who charge by the unit, with up to 50 sizes and discounts for bundles and pallets. Some others like them may be refused.
 - That the largest sizes and prices don't overflow the search or the table that it falls back on, and how long they take.

@@ -2,6 +2,7 @@
 import csv
 import error
 import system
+import unicode
 import ./product { Product }
 
 const max_products = 200_000
@@ -61,15 +62,29 @@ fn for_each_row<E>(text: Str, use_row: fn(csv.LineReader) fails E) {
     max_cells: max_columns,
   })
 
-  var rest = text.bytes
+  var rest = text, line_number = 1
   while not rest.is_empty() or reader.is_mid_row() {
-    end = min(rest.find_or_end('\n') + 1, rest.size)
-    match if rest.is_empty() { reader.end() } else { reader.add_line(rest[..end]) } {
+    line = rest[..min(rest.find_or_end('\n') + 1, rest.size)]
+    match if rest.is_empty() { reader.end() } else { reader.add_line(line) } {
       :row => use_row(reader)
-      :need_input => {}
+      :need_input => if reader.is_mid_row() and opens_with_ditto(line) {
+        fail error.bad_request("line {line_number} has a lone quote, such as a ditto mark")
+      }
       :invalid(kind) => fail csv.ParseError { line: reader.error_line(), kind }
     }
 
-    rest = rest[end..]
+    rest = rest[line.size..]
+    line_number += 1
   }
+}
+
+// For a line that ends inside a quoted cell, whether it opened that with a quote that stands alone,
+// as a ditto mark does. CSV would take all up to the next quote as one cell, and lose those rows.
+fn opens_with_ditto(line: Str) -> Bool {
+  // Quotes inside the cell come in pairs, so it opened at the last that's left over.
+  var at = line.find_last('"') else return false
+  while line[..at].ends_with(`"`) { at = line[..at - 1].find_last('"') else return false }
+
+  after = unicode.trim(line[at + 1..])
+  after.is_empty() or after.starts_with(",")
 }
