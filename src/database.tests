@@ -3,7 +3,7 @@ import sql
 import server/scenarios
 import server/test_db
 import ./main
-import ./scenes { admin, import_sample_catalog, line, test_keys }
+import ./scenes { admin, import_sample_catalog, job_body, line, line_in, skus, test_keys }
 
 with scenarios
 with Keys, keys.KeyChecks = test_keys()
@@ -19,5 +19,51 @@ test "a job that was saved before there were rooms opens, and buys the same pack
     list = admin().get("/jobs/1/shopping-list")
     expect [0, 1].map(at => list.int_at("materials.0.purchases.{at}.packs")) == [1, 7]
     expect list.json_at("total") == "151.50"
+  })
+}
+
+// These are the rows of a build that counted the spaces inside a name.
+fn with_old_oak(takeoff: sql.Sql, scene: fn()) {
+  old_rows: sql.Sql = """
+    insert into product values
+      ('O-1', 'Board', 'Oak board', 'm2', 1, 10, 'oak board'),
+      ('O-10', 'Bundle', 'Oak  board', 'm2', 10, 50, 'oak  board'),
+      ('O-20', 'Offer', 'Oakboard', 'm2', 20, 1, 'oakboard');
+    insert into job (owner_id, name) values (1, 'Loft')
+    """
+  test_db.run(main.main, Migrations.steps[..9], inserts: [old_rows, takeoff], scene)
+}
+
+test "a stored catalog and job ignore extra spaces, though the job then has a repeat" {
+  takeoff: sql.Sql = """
+    insert into takeoff_line values
+      (1, 0, 'Oak board', 'm2', 4, '0/1', 'Bed 1'), (1, 1, 'Oak  board', 'm2', 6, '0/1', 'Bed  1')
+    """
+  with_old_oak(takeoff, () => {
+    lines = [
+      line_in("Bed 1", "Oak board", "m2", "4.0000", "0/1"),
+      line_in("Bed  1", "Oak  board", "m2", "6.0000", "0/1"),
+    ]
+    expect admin().get("/jobs/1").json_at("takeoff") == "[{lines.join(",")}]"
+    list = admin().get("/jobs/1/shopping-list")
+    expect list.int_at("materials.size") == 1 and list.json_at("materials.0.needed") == "10.0000"
+    expect list.int_at("materials.0.purchases.size") == 1
+      and list.int_at("materials.0.purchases.0.packs") == 1
+      and list.text_at("materials.0.purchases.0.product.sku") == "O-10"
+    expect list.json_at("rooms") == `[{"room":"Bed 1","cost":50.00}]`
+    expect skus(admin().get("/products?filter=material%3D%22oak%20board%22"), "items") == "O-1 O-10"
+    expect admin().post("/jobs", job_body("Loft", lines)).text_at("code") == "repeated_material"
+  })
+}
+
+test "a stored job gets its list even if its spellings add up to more than could be saved" {
+  takeoff: sql.Sql = """
+    insert into takeoff_line values
+      (1, 0, 'Oak board', 'm2', 100000000, '0/1'), (1, 1, 'Oak  board', 'm2', 50000000, '1/1')
+    """
+  with_old_oak(takeoff, () => {
+    list = admin().get("/jobs/1/shopping-list")
+    expect list.json_at("materials.0.needed") == "200000000.0000"
+    expect list.json_at("total") == "1000000000.00"
   })
 }

@@ -60,6 +60,16 @@ pub fn import_foreign_catalog() {
   expect reply.status() == 200
 }
 
+// The bundle's material has `gap` between its words.
+pub fn import_oak_boards(gap: Str) {
+  reply = import_catalog([
+    "O-1,Board,Oak board,m2,1,10.00",
+    "O-10,Bundle,Oak{gap}board,m2,10,50.00",
+    "O-20,Offer,Oakboard,m2,20,1.00",
+  ])
+  expect reply.status() == 200
+}
+
 // What an estimator might type for each of those products, and its SKU.
 pub const foreign_names: List<(Text, Text)> = [
   ("ETAI", "F-1"),

@@ -1,7 +1,8 @@
 import keys
 import server/scenarios { Reply }
 import ./scenes {
-  admin, foreign_names, import_foreign_catalog, import_sample_catalog, skus, test_keys, with_server,
+  admin, foreign_names, import_foreign_catalog, import_oak_boards, import_sample_catalog, skus,
+  test_keys, with_server,
 }
 
 with scenarios
@@ -39,6 +40,21 @@ test "a material beyond ASCII is found whatever its case, spaces and way of typi
     expect found(`material != "ÉTAI" and price < 4`) == "F-1 G-1"
     expect found(`material = "Ètai"`) == "" and found(`material = "石膏ホート"`) == ""
     expect ask(`material = "γύψος"`).text_at("items.0.material") == "Γύψος"
+  })
+}
+
+test "a material is found whatever space is between its words, and is shown as it was imported" {
+  with_server(() => {
+    for gap in ["  ", "\t", "\u{a0}"] {
+      import_oak_boards(gap)
+      reply = ask(`material = "oak board"`)
+      expect skus(reply, "items") == "O-1 O-10"
+      expect [0, 1].map(at => reply.text_at("items.{at}.material"))
+        == ["Oak board", "Oak{gap}board"]
+      for operator in ["=", "contains", "starts_with"] {
+        expect found("material {operator} \"oak \u{a0} board\"") == "O-1 O-10"
+      }
+    }
   })
 }
 

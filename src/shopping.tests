@@ -4,7 +4,7 @@ import server/scenarios { Reply, TestClient }
 import ./measure { Money }
 import ./model
 import ./scenes {
-  add_estimator, admin, foreign_names, import_catalog, import_foreign_catalog,
+  add_estimator, admin, foreign_names, import_catalog, import_foreign_catalog, import_oak_boards,
   import_sample_catalog, job_body, line, line_in, test_keys, with_server,
 }
 
@@ -233,6 +233,17 @@ test "a material beyond ASCII is bought whatever its case, spaces and way of typ
 
     for other in ["Ètai", "石膏ホート"] {
       expect ann.get(add_job(ann, [line(other, "m", "1", "0")])).text_at("code") == "no_product"
+    }
+  })
+}
+
+test "a stray space in a material's name doesn't hide the cheaper pack" {
+  with_server(() => {
+    ann = add_estimator("ann")
+    path = add_job(ann, [line("Oak board", "m2", "10", "0")])
+    for gap in ["  ", "\t", "\u{a0}"] {
+      import_oak_boards(gap)
+      expect summary(ann.get(path), 0) == "1 O-10, needed 10.0000, covered 10.0000, cost 50.00"
     }
   })
 }
