@@ -67,3 +67,23 @@ test "a stored job gets its list even if its spellings add up to more than could
     expect list.json_at("total") == "1000000000.00"
   })
 }
+
+// The migration is in SQL, so it can't share the code's idea of white space.
+test "whichever character is in a stored name, it's a space there just if it would be in an import" {
+  old_rows: sql.Sql = """
+    insert into product
+    select code, 'Pack', name, 'm', 1, 1, name
+    from generate_series(1, 65535) code, concat('a', chr(code), 'b ', chr(code), 'c') name
+    where code not between 55296 and 57343
+    """
+  test_db.run(main.main, Migrations.steps[..9], inserts: [old_rows], () => {
+    changed = test_db.rows(
+      "select sku, material_key from product where material_key <> material order by sku::int"
+    )
+    spaces = List
+      .filled_by(65_536, code => code)
+      .filter(code => Char.of(u32(code)) is some(c) and c.is_space())
+    expect changed.map(row => "{row[0] else ""}: {row[1] else ""}")
+      == spaces.map(code => "{code}: a b c")
+  })
+}

@@ -60,6 +60,48 @@ test "splitting lines between rooms and shuffling them buys the same packs" {
   expect after.rooms.size == 4 and after.rooms.sum(room => room.cost.units) == example.cents.sum()
 }
 
+// Puts a run of any kinds of white space between the words, and maybe around them.
+fn respaced(name: Str, edit rng: random.Rng) -> Text {
+  spaces = List.filled_by(0x3001, code => Char.of(u32(code)) else ' ').filter(c => c.is_space())
+  var text = ""
+  for at, word in name.words().list() + [""] {
+    is_between = at > 0 and not word.is_empty()
+    for _ in 0..Int(is_between) + rng.below(3) { text.push_char(spaces[rng.below(spaces.size)]) }
+    text.add(word)
+  }
+
+  text
+}
+
+// Each SKU that's bought and how many packs, and then what each room costs.
+fn outcome(plan: Plan) -> Text {
+  bought = plan.materials.map(
+    material => material.purchases.map(purchase => "{purchase.packs} {purchase.product.sku}")
+  )
+  "{bought} {plan.rooms.map(room => room.cost)}"
+}
+
+test "the space between a name's words never changes what's bought, or what a room costs" {
+  seed = u64(each(0..10))
+  var rng = random.new(seed), example = model.example(seed)
+  for edit product in example.catalog { product.material = "Dry oak {product.material}" }
+  for edit wanted in example.takeoff {
+    wanted.material = "Dry oak {wanted.material.trim()}"
+    wanted.room = ["Bed 1", "Bed1", "B ed 1"][rng.below(3)]
+  }
+
+  var takeoff = example.takeoff + example.takeoff
+  before = for_takeoff(takeoff, example.catalog)
+  expect before.rooms.size == Set.of(takeoff.map(wanted => copy wanted.room)).size
+  for edit product in example.catalog { product.material = respaced(product.material, edit rng) }
+  for edit wanted in takeoff {
+    wanted.material = respaced(wanted.material, edit rng)
+    wanted.room = respaced(wanted.room else "", edit rng)
+  }
+
+  expect outcome(for_takeoff(takeoff, example.catalog)) == outcome(before)
+}
+
 test "sheets that are sold by the square meter, and by the pallet at 5% off, are planned" {
   var sheets = List<Product>()
   for width in [60, 90, 120, 122] {

@@ -26,10 +26,14 @@ pub Product is Row { keyed_by = ["sku"] }
 // Names of materials match whatever their case, so "MDF" is "mdf".
 pub fn material_key(material: Str) -> Text { unicode.name_key(material) }
 
-// Whether a line with this material and unit may buy the product. The claims use this and the code
-// doesn't, so that a slip in `material_key` can't change both.
+// Two names are the same if they have the same words, whatever their case and the space between
+// them. The claims use this and the code doesn't, so that a slip in `material_key` can't change
+// both.
+pub spec fn wording(name: Str) -> Text { unicode.words(unicode.name_key(name)).join(" ") }
+
+// Whether a line with this material and unit may buy the product.
 pub spec fn Product.is_for(self, material: Str, unit: Unit) -> Bool {
-  @unit == unit and unicode.name_key(@material) == unicode.name_key(material)
+  @unit == unit and wording(@material) == wording(material)
 }
 
 pub data StoredProduct { product: Product, material_key: Text }

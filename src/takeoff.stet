@@ -3,10 +3,9 @@ import error
 import format { Flat }
 import json { Json }
 import sql { Row }
-import unicode
 import ./groups
 import ./measure { Cost, Quantity, Unit }
-import ./product { Name, material_key }
+import ./product { Name, material_key, wording }
 import ./wants { Sum }
 import ./waste { Waste }
 
@@ -26,14 +25,14 @@ pub type EntryKey = (Text, Unit)
 
 // Lines are bought together if this is the same.
 pub fn Line.entry_key(self) -> EntryKey {
-  claim result.0 == unicode.name_key(@material) and result.1 == @unit
+  claim result.0 == wording(@material) and result.1 == @unit
 
   (material_key(@material), @unit)
 }
 
 // Rooms match as materials do, and having no room counts as one more.
 pub fn Line.room_key(self) -> Text? {
-  claim if @room is some(room) { result == unicode.name_key(room) } else { result is none }
+  claim if @room is some(room) { result == wording(room) } else { result is none }
 
   material_key(try @room)
 }
