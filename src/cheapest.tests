@@ -22,15 +22,16 @@ test "a search is short however much is needed, even if prices are in proportion
   expect total_price(packs, counts) == 24_999_999_900
 }
 
-// The sizes and prices that a catalog allows.
+// The sizes and prices that a catalog allows, and what an entry may need.
 type AnySize = Int where 1 <= it <= 1_000_000_000_000
 type AnyPrice = Int where 0 <= it <= 1_000_000_000
+type AnyNeed = Int where 1 <= it <= 1_000_000_000_000_000
 
 // The claims say nothing of a call that overflows.
 test "no size or price overflows the search" (
   first: (AnySize, AnyPrice),
   others: List<(AnySize, AnyPrice)>,
-  needed: AnySize,
+  needed: AnyNeed,
 ) {
   var packs = (others + [first]).map(((size, price)) => Pack { size, price })
   packs.sort_with((a, b) => i128(a.price) * b.size < i128(b.price) * a.size)

@@ -18,6 +18,10 @@ pub type Amount = Decimal(4)
 pub type Quantity = Amount where 0 <= it <= 100_000_000
 pub type PackSize = Amount where 0 < it <= 100_000_000
 
+// What an entry needs. That's a Quantity when a job is saved, but a stored job may have up to 1,000
+// spellings that were each checked apart, and that now count as one material.
+pub type Need = Amount where 0 <= it <= 100_000_000_000
+
 pub type Money = Decimal(2)
 pub type Price = Money where 0 <= it <= 10_000_000
 

@@ -1,7 +1,7 @@
 // Chooses the packs for one material.
 import json { Json }
 import ./cheapest
-import ./measure { Quantity, Unit }
+import ./measure { Need, Unit }
 import ./mixes { Pack, can_buy, is_cheapest, mix_price, mix_size, price_alone }
 import ./product { Product, material_key }
 import ./tabled
@@ -32,7 +32,7 @@ pub spec fn are_from(purchases: [Purchase], catalog: [Product], material: Str, u
 }
 
 // Taking away any one pack would leave less than is needed.
-pub spec fn has_no_spare(purchases: [Purchase], needed: Quantity) -> Bool {
+pub spec fn has_no_spare(purchases: [Purchase], needed: Need) -> Bool {
   every purchase in purchases {
     purchase.packs >= 1 and covered(purchases) - purchase.product.pack_size.units < needed.units
   }
@@ -45,12 +45,7 @@ pub spec fn is_sold(catalog: [Product], material: Str, unit: Unit) -> Bool {
 // An entry is only refused for too many mixes if it has over 100 products, or needs over 500 m2,
 // 500 m or 5,000,000 pieces. It also has to have several products, whose number times the cents
 // that one of them would cost alone is over 5 million. It's seldom refused even then.
-pub spec fn has_many_mixes(
-  catalog: [Product],
-  material: Str,
-  unit: Unit,
-  needed: Quantity,
-) -> Bool {
+pub spec fn has_many_mixes(catalog: [Product], material: Str, unit: Unit, needed: Need) -> Bool {
   choices = catalog.count(product => product.is_for(material, unit))
   is_large = choices > 100 or if unit == :piece { needed > 5_000_000 } else { needed > 500 }
   is_large and choices >= 2 and any product in catalog {
@@ -65,7 +60,7 @@ pub fn supplies(product: Product, material: Str, unit: Unit) -> Bool {
 }
 
 // Returns the cheapest mix of packs from `catalog` that covers the quantity needed.
-pub fn choose(catalog: [Product], material: Str, unit: Unit, needed: Quantity) -> List<Purchase> {
+pub fn choose(catalog: [Product], material: Str, unit: Unit, needed: Need) -> List<Purchase> {
   claim if succeeds {
     covered(result) >= needed.units and has_no_spare(result, needed)
   }
@@ -132,7 +127,7 @@ pub proof fn order_is_ignored(
   shuffled: [Product],
   material: Str,
   unit: Unit,
-  needed: Quantity,
+  needed: Need,
 ) {
   require is_permutation(catalog, shuffled)
   require every a in catalog {
@@ -160,7 +155,7 @@ fn best_value_first(take products: List<Product>) -> List<Product> {
 
 // Starts from `counts` packs of each offer, adds packs of the first until there's enough, and takes
 // out any that are spare. So whatever the counts are, the result is neither short nor wasteful.
-fn fit(offers: [Product], counts: [Size], needed: Quantity) -> List<Purchase> {
+fn fit(offers: [Product], counts: [Size], needed: Need) -> List<Purchase> {
   require 1 <= offers.size == counts.size
   claim covered(result) >= needed.units and has_no_spare(result, needed)
   claim every purchase in result { offers.has(purchase.product) }

@@ -47,6 +47,7 @@ test "the extremes of size and price" {
   (speck, hill) = (trim("speck", 0.0001, 10_000_000), trim("hill", 99_999_999.9999, 10_000_000))
   expect shown(choose([speck], "Trim", :m, 100_000_000)) == "1000000000000 speck"
   expect shown(choose([speck, hill], "Trim", :m, 100_000_000)) == "2 hill"
+  expect shown(choose([speck, hill], "Trim", :m, 100_000_000_000)) == "1001 hill"
   expect shown(choose([hill, trim("free", 2, 0)], "Trim", :m, 5)) == "3 free"
 }
 

@@ -2,7 +2,7 @@
 import format { Flat }
 import json { Json }
 import ./groups
-import ./measure { Amount, Cost, Money, Quantity, Unit }
+import ./measure { Amount, Cost, Money, Need, Unit }
 import ./packs { Purchase, are_from, covered, has_many_mixes, has_no_spare, is_sold, price_of }
 import ./product { Name, Product, material_key }
 import ./rooms { Room, are_rooms_of, cents_of }
@@ -19,7 +19,7 @@ pub data Material {
   unit: Unit,
   takeoff: Line?,
   lines: List<PricedLine>,
-  needed: Quantity,
+  needed: Need,
   covered: Amount,
   purchases: List<Purchase>,
   cost: Cost,
@@ -90,7 +90,7 @@ spec fn Reason.holds(self, entry: [Line], products: [Product], spent: Int) -> Bo
   first = entry.first() else return false
   entry.any(line => line.quantity > 0) and match self {
     :no_product => not is_sold(products, first.material, first.unit)
-    :too_many_mixes => any needed: Quantity {
+    :too_many_mixes => any needed: Need {
       is_needed(needed, entry, first.unit)
         and has_many_mixes(products, first.material, first.unit, needed)
     }
@@ -116,7 +116,7 @@ spec fn is_refused_after(
     and is_first_with_quantity(at, keys[earlier.size], lines)
 }
 
-// Plans every entry of a valid takeoff, or fails with the first that it can't.
+// Plans every entry of a saved takeoff, or fails with the first that it can't.
 pub fn for_takeoff(lines: [Line], products: [Product]) -> Plan {
   spec keys = entry_keys(lines)
   claim if succeeds {
@@ -246,8 +246,8 @@ fn for_entry(entry: [Line], products: [Product]) -> Material {
   claim if succeeds { is_enough(covered(result.purchases), entry) }
 
   first = entry[0]
-  needed =
-    wants.quantity_needed(entry, first.unit) else panic("a takeoff is validated before it's saved")
+  needed = wants.quantity_needed(entry, first.unit)
+    else panic("each line was within the limit when it was saved")
   proof wants.nothing_needs_nothing(needed, entry, first.unit)
   purchases = packs.choose(products, first.material, first.unit, needed) catch refusal {
     fail match refusal {

@@ -1,5 +1,5 @@
 import random
-import ./measure { PackSize, Price }
+import ./measure { PackSize, Price, Quantity }
 import ./model
 import ./waste { Waste }
 

@@ -106,7 +106,7 @@ pub fn validate(takeoff: [Line]) {
     prove entry_of(key, takeoff[..at + 1]) == entry_of(key, takeoff[..at]) + [line]
     sum = sum.plus(line)
     prove sum.is_of(entry_of(key, takeoff[..at + 1]))
-    if sum.rounded_up(line.unit) is none {
+    if sum.is_over_limit() {
       fail about_line(
         at,
         error.bad_request("with waste, this material adds up to too much", code: "too_large"),

@@ -1,7 +1,7 @@
 // What lines want with their waste, and the quantity that they need together. A sum of fractions
 // can have a denominator of 9,000 digits, so this uses big integers.
 import big { Integer }
-import ./measure { Amount, Quantity, Unit }
+import ./measure { Amount, Need, Unit }
 import ./takeoff { Line }
 
 part proofs/wants
@@ -35,7 +35,7 @@ pub spec fn is_enough(units: Int, lines: [Line]) -> Bool {
 }
 
 // Whether `needed` is the smallest multiple of the unit's step that's enough.
-pub spec fn is_needed(needed: Quantity, lines: [Line], unit: Unit) -> Bool {
+pub spec fn is_needed(needed: Need, lines: [Line], unit: Unit) -> Bool {
   is_enough(needed.units, lines)
     and needed.units % unit.step.units == 0
     and not is_enough(needed.units - unit.step.units, lines)
@@ -72,12 +72,19 @@ pub fn Sum.plus(self, line: Line) -> Sum {
   }
 }
 
-// Rounds up to the unit's step, or returns none if that's too large to be a Quantity.
-pub fn Sum.rounded_up(self, unit: Unit) -> Quantity? {
+// Whether this is more than an entry can be saved with.
+pub fn Sum.is_over_limit(self) -> Bool {
+  claim result == (@numerator.value() > Amount(100_000_000).units * @denominator.value())
+
+  @numerator.compare(@denominator.mul_int(Amount(100_000_000).units)) > 0
+}
+
+// Rounds up to the unit's step, or returns none if that's too large to be a Need.
+fn Sum.rounded_up(self, unit: Unit) -> Need? {
   spec above = @numerator.value()
   spec below = @denominator.value()
   claim if above >= 0 and below >= 1 {
-    (result is not none) == (Amount(100_000_000).units * below >= above)
+    (result is not none) == (Amount(100_000_000_000).units * below >= above)
   }
 
   claim if below >= 1 and result is some(needed) {
@@ -88,7 +95,7 @@ pub fn Sum.rounded_up(self, unit: Unit) -> Quantity? {
 
   steps = @numerator.div_rounded(@denominator.mul_int(unit.step.units), :ceiling)
     else panic("a waste factor's denominator isn't 0")
-  Quantity.of(Amount.units(try steps.mul_int(unit.step.units).to_int()))
+  Need.of(Amount.units(try steps.mul_int(unit.step.units).to_int()))
 }
 
 fn sum_of(lines: [Line]) -> Sum {
@@ -101,8 +108,8 @@ fn sum_of(lines: [Line]) -> Sum {
 }
 
 // Adds up what the lines want, and rounds that up once. Returns none if it's too large.
-pub fn quantity_needed(lines: [Line], unit: Unit) -> Quantity? {
-  claim (result is not none) == is_within_limit(lines)
+pub fn quantity_needed(lines: [Line], unit: Unit) -> Need? {
+  claim (result is not none) == is_enough(Amount(100_000_000_000).units, lines)
   claim if result is some(needed) { is_needed(needed, lines, unit) }
 
   // Waste never shrinks a takeoff.
@@ -141,9 +148,9 @@ fn weight_of(line: Line, parts: Integer) -> Integer {
 }
 
 // The order of an entry's lines doesn't change the quantity that it needs.
-pub proof fn order_is_ignored(lines: [Line], shuffled: [Line], needed: Quantity, unit: Unit) {
+pub proof fn order_is_ignored(lines: [Line], shuffled: [Line], needed: Need, unit: Unit) {
   require is_permutation(lines, shuffled), is_needed(needed, lines, unit)
-  claim every other: Quantity { is_needed(other, shuffled, unit) == (other == needed) }
+  claim every other: Need { is_needed(other, shuffled, unit) == (other == needed) }
 
   spec parts = common_denominator(lines)
   product_is_common(lines)
@@ -156,13 +163,13 @@ pub proof fn splitting_is_ignored(
   whole: Line,
   first: Line,
   second: Line,
-  needed: Quantity,
+  needed: Need,
   unit: Unit,
 ) {
   require first.quantity.units + second.quantity.units == whole.quantity.units
   require first.waste == whole.waste, second.waste == whole.waste
   require is_needed(needed, rest + [whole], unit)
-  claim every other: Quantity {
+  claim every other: Need {
     is_needed(other, rest + [first, second], unit) == (other == needed)
   }
 
@@ -173,7 +180,7 @@ pub proof fn splitting_is_ignored(
 }
 
 // The quantity needed is 0 just if every line's quantity is.
-pub proof fn nothing_needs_nothing(needed: Quantity, lines: [Line], unit: Unit) {
+pub proof fn nothing_needs_nothing(needed: Need, lines: [Line], unit: Unit) {
   require is_needed(needed, lines, unit)
   claim (needed > 0) == lines.any(line => line.quantity > 0)
 

@@ -1,3 +1,4 @@
+import ./measure { Quantity }
 import ./waste { Waste }
 
 fn line(quantity: Quantity, waste: Str) -> Line {
@@ -26,14 +27,17 @@ test "pieces are rounded up to a whole one, and areas and lengths to four places
 test "the smallest and largest quantities" {
   expect quantity_needed([line(0, "1000000000/1")], each(Unit.all)) == 0
   expect quantity_needed([line(50_000_000, "1/1")], each(Unit.all)) == 100_000_000
-  expect quantity_needed([line(100_000_000, each("1/1000000000", "1000000000/1"))], :m) is none
+  expect not sum_of([line(50_000_000, "1/1")]).is_over_limit()
+  expect sum_of([line(100_000_000, each("1/1000000000", "1000000000/1"))]).is_over_limit()
+  expect quantity_needed(List.filled(1_000, line(100_000_000, "0")), :m) == 100_000_000_000
+  expect quantity_needed([line(100_000_000, "1000000000/1")], :m) is none
 }
 
 test "lines are added up before they're rounded" {
   expect quantity_needed(List.filled(3, line(25, "1/3")), :piece) == 100
   expect quantity_needed([line(10, "1/10"), line(12, "3/20")], :m2) == 24.8
   expect quantity_needed([line(60_000_000, "0"), line(40_000_000, "0")], :m) == 100_000_000
-  expect quantity_needed([line(60_000_000, "0"), line(40_000_000, "1/1000000000")], :m) is none
+  expect sum_of([line(60_000_000, "0"), line(40_000_000, "1/1000000000")]).is_over_limit()
 }
 
 test "1,000 lines with unlike denominators add up exactly" {

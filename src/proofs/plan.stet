@@ -10,7 +10,7 @@ proof fn covers_whole_steps(purchases: [Purchase], unit: Unit) {
 }
 
 // Packs hold whole steps, so any that hold the exact fraction also hold the quantity needed.
-proof fn covers_needed(rival: [Purchase], entry: [Line], products: [Product], needed: Quantity) {
+proof fn covers_needed(rival: [Purchase], entry: [Line], products: [Product], needed: Need) {
   require would_do(rival, entry, products), is_needed(needed, entry, entry[0].unit)
   claim covered(rival) >= needed.units
 

@@ -87,10 +87,10 @@ proof fn waste_never_shrinks(units: Int, lines: [Line]) {
   sum_le(lines, line => parts * line.quantity.units, line => wanted_by(line, parts))
 }
 
-proof fn needs_the_same(lines: [Line], others: [Line], parts: Int, needed: Quantity, unit: Unit) {
+proof fn needs_the_same(lines: [Line], others: [Line], parts: Int, needed: Need, unit: Unit) {
   require is_common(parts, lines), is_common(parts, others), is_needed(needed, lines, unit)
   require wanted_by_all(lines, parts) == wanted_by_all(others, parts)
-  claim every other: Quantity { is_needed(other, others, unit) == (other == needed) }
+  claim every other: Need { is_needed(other, others, unit) == (other == needed) }
 
   prove every units: Int { is_enough(units, lines) == is_enough(units, others) } by {
     any_denominator_will_do(units, lines, parts)
