@@ -15,12 +15,14 @@ None.
 9. Splitting a line between rooms, at the same waste, or reordering lines, never changes which packs I buy.
 10. Only staff can change a price.
 11. A correction changes that product's price, and no other product or field. One that's refused changes nothing.
+12. Extra spaces between a name's words never change what I buy.
 
 ## Other rules
 - Pieces are rounded up to a whole one. Areas and lengths are rounded up to 0.0001, the precision of a pack's size, so rounding never buys a pack that the exact fraction wouldn't.
-- Names of materials and of rooms match whatever their case, whatever spaces are around them, and whether an accent is typed with its letter or after it. Accents count, so Étai isn't Etai. The Turkish İ and ı don't match i and I. That goes for takeoffs and searches alike.
+- Names of materials and of rooms match whatever their case, whatever spaces are around them, and whether an accent is typed with its letter or after it. Inside a name, any run of white space matches one space, so Oak board may have a tab, a line break or a no-break space, but isn't Oakboard. A zero-width space isn't white space. Names are saved and shown as written. Accents count, so Étai isn't Etai. The Turkish İ and ı don't match i and I. That goes for takeoffs and searches alike.
 - A line's room is saved and shown as written. If it's left out or null, the line has no room, and is shown without one. Having no room counts as one more room.
 - A room can't have two lines with the same material and unit, which gets `repeated_material`. The same material in another unit is a separate entry.
+- A job that was stored when spaces still counted may have a repeat, or an entry whose sum is over the limit. It opens and gets its list, with those lines bought together, but can't be saved again as it is.
 - Saving gets `too_large` at the earliest line that takes its entry's sum over the limit. If a job has a repeat as well, the earlier fault is named, and on one line that's the repeat.
 - Entries and rooms come in the order of their first lines, and are spelled as on those, even if their quantity is 0. In rooms.csv, each row has its own line's spelling.
 - An entry's cost is shared in proportion to what its lines want, before any rounding. Each share is rounded down to a cent. The cents left over go one each to the lines that lost most by that, the earlier line first in a tie.

@@ -9,7 +9,7 @@ An HTTP service on Postgres that turns a building job's takeoff into the cheapes
     export ADMIN_TOKEN=$(openssl rand -hex 16)
     tmp/main &
 
-It listens on 127.0.0.1:8080, unless you set HOST or PORT. Behind a proxy, list its names in HOSTS. Several copies can share a database. A build from before rooms won't start on one that this has used.
+It listens on 127.0.0.1:8080, unless you set HOST or PORT. Behind a proxy, list its names in HOSTS. Several copies can share a database. An older build won't start on one that this has used, and you should stop any that's running before you upgrade.
 
 ## A first job
 Import a catalog, add an estimator, and get their token:
@@ -124,16 +124,16 @@ NOTES.md has the limits and the finer rules.
 
 **Where the proofs stop:**
 - The claims on a plan don't cover a call that overflows or runs out of time or memory. That request gets an error, and not a wrong list.
-- Two materials, or two rooms, are the same if Stet's `unicode.name_key` says so. Which spellings it joins is only tested.
+- Two materials, or two rooms, are the same if they have the same words, going by Stet's `unicode.name_key` and `unicode.words`. Which spellings and spaces those join is only tested.
 - A proof sees which statements are sent, but not what they do. So it trusts that the server library adds the owner's condition and that Postgres keeps a transaction whole. That each statement reads or writes the right rows is only tested, and so is signing in.
 
 **Checked at run time:** the limits on sizes, prices and names, and that no pack has part of a piece.
 
 **Only tested:**
 - The size of each unit's step, reading fractions and CSV, loading a job and its products, and writing the JSON and the CSV. Costs are compared with a plain search at real sizes, both in the planner and from an import through to a shopping list.
-- That a job from before rooms still opens, and buys the same packs.
+- That a job from before rooms still opens, and buys the same packs. A stored catalog and job also follow the rule on spaces in names, even if the job then has a repeat.
 - That ditto marks and other stray quotes never drop a row from an import.
-- Names beyond ASCII, in takeoffs and searches.
+- Names beyond ASCII or with extra spaces, in takeoffs and searches.
 - That larger entries are planned too, for a sample of suppliers who charge by the unit, with up to 50 sizes and discounts for bundles and pallets. Some others like them may be refused.
 - That the largest sizes and prices don't overflow the search or the table that it falls back on, and how long they take.
 - That an account has just one working token.

@@ -72,5 +72,20 @@ pub Migrations is db.Schema {
 
     // An older build would buy each room's line apart, with packs to spare, so it mustn't start.
     db.step("add_rooms", "alter table takeoff_line add column room text").block_rollback(),
+
+    // Each run of white space becomes one space. The characters aren't in brackets, which would
+    // take their bytes one by one in a SQL_ASCII database. An older build would store the old keys
+    // again.
+    db.step(
+      "join_spaces_in_material_keys",
+      """
+        update product set material_key = regexp_replace(material_key, spaces, ' ', 'g')
+        from concat(
+          '([\\t-\\r ]|\u{85}|\u{a0}|\u{1680}|\u{2000}|\u{2001}|\u{2002}|\u{2003}|\u{2004}|\u{2005}|',
+          '\u{2006}|\u{2007}|\u{2008}|\u{2009}|\u{200a}|\u{2028}|\u{2029}|\u{202f}|\u{205f}|\u{3000})+'
+        ) spaces
+        where material_key <> regexp_replace(material_key, spaces, ' ', 'g')
+        """,
+    ).block_rollback(),
   ]
 }

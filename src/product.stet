@@ -23,8 +23,9 @@ pub Product is Csv
 pub Product is Json
 pub Product is Row { keyed_by = ["sku"] }
 
-// Names of materials match whatever their case, so "MDF" is "mdf".
-pub fn material_key(material: Str) -> Text { unicode.name_key(material) }
+// Names of materials match whatever their case and spacing, so "MDF  board" is "mdf board". Each
+// product's key is stored, so a change to this needs a migration.
+pub fn material_key(material: Str) -> Text { unicode.words(unicode.name_key(material)).join(" ") }
 
 // Two names are the same if they have the same words, whatever their case and the space between
 // them. The claims use this and the code doesn't, so that a slip in `material_key` can't change
