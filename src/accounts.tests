@@ -1,0 +1,65 @@
+import keys
+import tasks
+import server/scenarios { Reply, TestClient, wait }
+import server/test_db
+import ./scenes { admin, import_sample_catalog, job_body, line, test_keys, with_server, with_token }
+
+with scenarios
+with Keys, keys.KeyChecks = test_keys()
+
+// Each way to change something. Sam's account is 2, Ann's is 3, and Sam has job 1.
+table Write   | method: Str | path: Str           | body: Str {
+  own_token   | "POST"      | "/accounts/2/token" | "\{}"
+  other_token | "POST"      | "/accounts/3/token" | "\{}"
+  new_account | "POST"      | "/accounts"         | `{"name":"eve","role":"staff"}`
+  correction  | "PATCH"     | "/products"         | `{"sku":"B-10","price":1}`
+  new_catalog | "PUT"       | "/catalog"          | "sku,name,material,unit,pack_size,price\nA,a,Trim,m,1,1"
+  new_job     | "POST"      | "/jobs"             | `{"name":"Shed","takeoff":[]}`
+  changed_job | "PUT"       | "/jobs/1"           | `{"name":"Shed","takeoff":[]}`
+  deleted_job | "DELETE"    | "/jobs/1"           | "\{}"
+}
+
+fn Write.send(self, client: TestClient) -> Reply {
+  client.call(@method, @path, @body, if self == :new_catalog { :text } else { :json })
+}
+
+fn with_sam(scene: fn(TestClient)) {
+  with_server(() => {
+    import_sample_catalog()
+    (_, sam) = scenes.add_account("sam", "staff")
+    _ = scenes.add_account("ann", "estimator")
+    expect sam.post("/jobs", job_body("Loft", [line("Trim", "m", "1", "0")])).int_at("id") == 1
+    scene(sam)
+  })
+}
+
+fn stored_rows() -> List<List<Text?>> {
+  test_db.rows("""
+    select account::text from account union all select product::text from product
+    union all select catalog::text from catalog union all select job::text from job
+    union all select takeoff_line::text from takeoff_line order by 1
+    """)
+}
+
+// Returns a client with Sam's new token, and all that's stored just after it's been answered.
+fn replace_sams_token() -> (TestClient, List<List<Text?>>) {
+  reply = admin().post("/accounts/2/token", "")
+  expect reply.status() == 201
+  (with_token("new sam", reply.text_at("token")), stored_rows())
+}
+
+test "a request that's held open while its token is replaced gets 401, and changes nothing" {
+  write = each(Write.all)
+  with_sam(sam => {
+    (held, (new_sam, rows)) = tasks.all(
+      () => write.send(sam.with_slow_body(1s)),
+      () => {
+        wait(500ms)
+        replace_sams_token()
+      },
+    )
+
+    expect held.status() == 401 and stored_rows() == rows
+    expect write.send(new_sam).status() is 200 | 201 | 204
+  })
+}
