@@ -20,22 +20,34 @@ pub Role is Row
 // The first migration adds this account, which is staff.
 pub const admin_id = 1
 
+// An account, and the hash of the token that a request has for it. The admin's has none.
+pub type Bearer { account: Int, token_hash: List<u8>? }
+
+fn Bearer.account_id(self) -> Text { "{@account}" }
+
 data TokenOwner is Row { id: Int, role: Role }
 
 // The admin's token is a setting. Every other is stored, as its hash.
-pub fn sign_in(request: http.SignInRequest, admin_token: keys.Key) -> auth.SignIn<Text> {
+pub fn sign_in(request: http.SignInRequest, admin_token: keys.Key) -> auth.SignIn<Bearer> {
   proof = auth.verify_key("ADMIN_TOKEN", request.bearer(), admin_token) catch e {
     return auth.key_unavailable(e)
   }
 
   if proof is not none {
-    return auth.by_proof_lookup(proof, _ => :found("{admin_id}", Int(Role.staff)))
+    admin = Bearer { account: admin_id, token_hash: none }
+    return auth.by_proof_lookup_with_id(
+      proof,
+      _ => :found(admin, Int(Role.staff)),
+      Bearer.account_id,
+    )
   }
 
-  auth.by_hash(request.bearer(), hash => {
-    owner = Accounts.whole().find_by_token<TokenOwner>("token_hash", hash) else return :unknown
-    :found("{owner.id}", Int(owner.role))
-  })
+  auth.by_hash_with_id(request.bearer(), hash => find_bearer(hash), Bearer.account_id)
+}
+
+fn find_bearer(hash: [u8; 32]) -> auth.LookupResult<Bearer> {
+  owner = Accounts.whole().find_by_token<TokenOwner>("token_hash", hash) else return :unknown
+  :found(Bearer { account: owner.id, token_hash: copy hash[..] }, Int(owner.role))
 }
 
 // ## Tables
@@ -47,7 +59,7 @@ Accounts is tables.OfMember {
   member_column = "id"
 }
 
-pub fn accounts_for_staff(staff: Staff<Text>) -> sql.Writable<Accounts, sql.Everyone> {
+pub fn accounts_for_staff(staff: Staff<Bearer>) -> sql.Writable<Accounts, sql.Everyone> {
   Accounts.whole().for_staff(staff)
 }
 
@@ -60,7 +72,7 @@ Products is tables.Unowned {
 
 pub fn products() -> sql.Rows<StoredProduct> { Products.readable() }
 
-pub fn products_for_staff(staff: Staff<Text>) -> sql.Writable<Products, sql.Everyone> {
+pub fn products_for_staff(staff: Staff<Bearer>) -> sql.Writable<Products, sql.Everyone> {
   Products.whole().for_staff(staff)
 }
 
@@ -75,7 +87,7 @@ Catalog is tables.Unowned {
 
 pub fn catalog() -> sql.Rows<CatalogVersion> { Catalog.readable() }
 
-pub fn catalog_for_staff(staff: Staff<Text>) -> sql.Writable<Catalog, sql.Everyone> {
+pub fn catalog_for_staff(staff: Staff<Bearer>) -> sql.Writable<Catalog, sql.Everyone> {
   Catalog.whole().for_staff(staff)
 }
 
@@ -92,9 +104,9 @@ pub Jobs is row_ids.Table {
   fn column() -> row_ids.Column { Jobs.whole().ids_in("id") }
 }
 
-pub fn own_jobs(caller: SignedIn<Text>) -> sql.Writable<Jobs> {
+pub fn own_jobs(caller: SignedIn<Bearer>) -> sql.Writable<Jobs> {
   claim before tables.OfMember.writable<Jobs>(member, _) {
-    any http.SignedIn<Text>.owner(asked) returned owner {
+    any http.SignedIn<Bearer>.owner(asked) returned owner {
       asked.id == caller.id and owner == member
     }
   }
@@ -110,6 +122,6 @@ TakeoffLines is tables.OfParent {
   parent_column = "job_id"
 }
 
-pub fn own_lines(caller: SignedIn<Text>, job_id: Int) -> sql.Writable<TakeoffLines> {
+pub fn own_lines(caller: SignedIn<Bearer>, job_id: Int) -> sql.Writable<TakeoffLines> {
   TakeoffLines.under(own_jobs(caller).as_parents()).writable().under_parent(job_id)
 }

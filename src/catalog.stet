@@ -6,12 +6,12 @@ import server/db { Db, Tx }
 import server/http { SignedIn, Staff }
 import server/row
 import server/verbs { Verbs }
-import ./access
+import ./access { Bearer }
 import ./compressed { Compressed, Edition, Kept }
 import ./price_list
 import ./product { Product, StoredProduct, material_key }
 
-pub fn add_routes(edit router: http.Router<Text>) {
+pub fn add_routes(edit router: http.Router<Bearer>) {
   large = http.Options { cpu: 30s, memory: 1 << 30, time_limit: 5m }
   router.with(large, group => group.read("GET /catalog", show_catalog))
   router.with(http.Options { ..large, max_body: 32 << 20 }, group => {
@@ -34,7 +34,7 @@ fn find_kept() -> Frozen<Compressed>? {
   compressed.find(db.snapshot(tx => current_version(edit tx)))
 }
 
-fn show_catalog(_: SignedIn<Text>, request: http.Request) -> http.Response {
+fn show_catalog(_: SignedIn<Bearer>, request: http.Request) -> http.Response {
   claim before Compressed.response_for(sent, _) { is_current(sent.version) }
 
   // The request whose turn came first may have done the work, so look again before doing it.
@@ -72,7 +72,7 @@ fn read_edition(file: [u8]) -> Edition {
 
 data Imported is Json { version: Text, products: Int }
 
-fn replace_catalog(staff: Staff<Text>, request: http.Request, body: http.Body) -> Imported {
+fn replace_catalog(staff: Staff<Bearer>, request: http.Request, body: http.Body) -> Imported {
   // All of the file goes to `save` in one transaction, and isn't kept until that has committed.
   claim db.bulk_transaction.calls.size <= 1
   claim before save(_, _, saved) {
@@ -94,7 +94,7 @@ fn replace_catalog(staff: Staff<Text>, request: http.Request, body: http.Body) -
   Imported { version: edition.version, products: edition.products.size }
 }
 
-fn save(staff: Staff<Text>, edit tx: Tx, edition: Edition) {
+fn save(staff: Staff<Bearer>, edit tx: Tx, edition: Edition) {
   claim before access.products_for_staff(_) {
     access.catalog_for_staff called and Tx.must_change called
   }

@@ -5,19 +5,19 @@ import sql
 import server/db { Db, Tx }
 import server/http { Staff }
 import server/verbs { Verbs }
-import ./access
+import ./access { Bearer }
 import ./catalog
 import ./measure { Price }
 import ./product { Product }
 
-pub fn add_routes(edit router: http.Router<Text>) {
+pub fn add_routes(edit router: http.Router<Bearer>) {
   // A retry just sets the price again, so this isn't a `change`, which would keep its reply.
   router.write("PATCH /products", correct_price)
 }
 
 data Correction is Json { sku: Text, price: Price }
 
-fn correct_price(staff: Staff<Text>, correction: Correction) -> Product {
+fn correct_price(staff: Staff<Bearer>, correction: Correction) -> Product {
   // It's saved as it was sent, in one transaction, and the reply waits until that has committed.
   claim db.transaction.calls.size <= 1
   claim before save(_, _, saved) { saved == correction }
@@ -26,7 +26,7 @@ fn correct_price(staff: Staff<Text>, correction: Correction) -> Product {
   db.transaction(tx => save(staff, edit tx, correction))
 }
 
-fn save(staff: Staff<Text>, edit tx: Tx, correction: Correction) -> Product {
+fn save(staff: Staff<Bearer>, edit tx: Tx, correction: Correction) -> Product {
   // The reply is the product that was found, at the new price.
   claim if succeeds {
     any find(_, sku) returned found {

@@ -8,11 +8,11 @@ import server/owned
 import server/row
 import server/row_ids { Id, Searchable }
 import server/verbs { Verbs }
-import ./access { Jobs }
+import ./access { Bearer, Jobs }
 import ./product { Name }
 import ./takeoff { Line, Takeoff }
 
-pub fn add_routes(edit router: http.Router<Text>) {
+pub fn add_routes(edit router: http.Router<Bearer>) {
   router.read("GET /jobs", list_jobs)
   router.query("GET /jobs/:id", find_job)
   router.change("DELETE /jobs/:id", delete_job)
@@ -33,18 +33,18 @@ pub data Job { id: Id<Jobs>, name: Text, takeoff: List<Line> }
 pub Job is Json
 Job is Searchable { skip takeoff }  // Its lines are deleted with it, so they need no ids.
 
-fn list_jobs(caller: SignedIn<Text>, paging: owned.Wanted<100>) -> Page<Heading> {
+fn list_jobs(caller: SignedIn<Bearer>, paging: owned.Wanted<100>) -> Page<Heading> {
   db.page<Heading>(access.own_jobs(caller).read_only(), "id", paging.page())
 }
 
 // Someone else's job gets 404, as if it didn't exist.
-pub fn find_job(caller: SignedIn<Text>, edit tx: Tx, id: Int) -> Job {
+pub fn find_job(caller: SignedIn<Bearer>, edit tx: Tx, id: Int) -> Job {
   heading = error.found(tx.find<Heading>(access.own_jobs(caller), id))
   lines = tx.all<Line>("select * from {access.own_lines(caller, id)} order by position")
   Job { id: heading.id, name: heading.name, takeoff: lines }
 }
 
-fn add_job(caller: SignedIn<Text>, edit tx: Tx, body: JobBody) -> Created<Job> {
+fn add_job(caller: SignedIn<Bearer>, edit tx: Tx, body: JobBody) -> Created<Job> {
   id = row.required(
     tx.execute_one<Int>(
       "insert into {access.own_jobs(caller)} (name) values ({body.name}) returning id"
@@ -54,14 +54,14 @@ fn add_job(caller: SignedIn<Text>, edit tx: Tx, body: JobBody) -> Created<Job> {
   Created(find_job(caller, edit tx, id))
 }
 
-fn replace_job(caller: SignedIn<Text>, edit tx: Tx, id: Int, body: JobBody) -> Job {
+fn replace_job(caller: SignedIn<Bearer>, edit tx: Tx, id: Int, body: JobBody) -> Job {
   tx.must_change("update {access.own_jobs(caller)} set name = {body.name} where id = {id}")
   tx.execute("delete from {access.own_lines(caller, id)}")
   add_lines(caller, edit tx, id, body.takeoff)
   find_job(caller, edit tx, id)
 }
 
-fn add_lines(caller: SignedIn<Text>, edit tx: Tx, id: Int, lines: [Line]) {
+fn add_lines(caller: SignedIn<Bearer>, edit tx: Tx, id: Int, lines: [Line]) {
   claim before access.own_lines(_, _) { takeoff.is_valid(lines) }
 
   takeoff.validate(lines)
@@ -69,6 +69,6 @@ fn add_lines(caller: SignedIn<Text>, edit tx: Tx, id: Int, lines: [Line]) {
   _ = tx.insert_all(access.own_lines(caller, id), rows)
 }
 
-fn delete_job(caller: SignedIn<Text>, edit tx: Tx, id: Int) {
+fn delete_job(caller: SignedIn<Bearer>, edit tx: Tx, id: Int) {
   tx.must_change("delete from {access.own_jobs(caller)} where id = {id}")
 }

@@ -11,7 +11,7 @@ import server/db { Db, Tx }
 import server/http
 import server/owned
 import server/tables
-import ./access { Role }
+import ./access { Bearer, Role }
 import ./accounts
 import ./catalog
 import ./compressed { Kept, Shelf, Turns }
@@ -23,7 +23,7 @@ import ./shopping
 
 // Every route asks for jobs as the caller who signed in to that request.
 claim before access.own_jobs(caller) inside http.run_route {
-  any http.Call<http.SignedIn<Text>>.verified returned admitted { admitted.id == caller.id }
+  any http.Call<http.SignedIn<Bearer>>.verified returned admitted { admitted.id == caller.id }
 }
 
 // There's no other way to a job or its lines, even for staff.
@@ -47,7 +47,7 @@ claim before corrections.save(_, _, _) inside db.transaction { true }
 
 // Every route writes products as a caller who was let in to that request as staff.
 claim before access.products_for_staff(staff) inside http.run_route {
-  any http.Call<http.Staff<Text>>.verified returned admitted { admitted.id == staff.id }
+  any http.Call<http.Staff<Bearer>>.verified returned admitted { admitted.id == staff.id }
 }
 
 claim never uses owned.Whole.for_staff except [
@@ -56,7 +56,7 @@ claim never uses owned.Whole.for_staff except [
   access.accounts_for_staff,
 ]
 
-fn add_routes(edit router: http.Router<Text>) {
+fn add_routes(edit router: http.Router<Bearer>) {
   accounts.add_routes(edit router)
   catalog.add_routes(edit router)
   corrections.add_routes(edit router)

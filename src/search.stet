@@ -5,17 +5,17 @@ import server/db_query
 import server/http { SignedIn }
 import server/owned
 import server/verbs { Verbs }
-import ./access
+import ./access { Bearer }
 import ./product { Product, StoredProduct, material_key }
 
-pub fn add_routes(edit router: http.Router<Text>) {
+pub fn add_routes(edit router: http.Router<Bearer>) {
   router.with(http.Options { time_limit: 10s }, group => group.read("GET /products", search))
 }
 
 // As in ?filter=material = "trim" and unit = "m" and price < 10&sort=-price
 data Search is http.Query { filter: Text = "", sort: Text = "" }
 
-fn search(_: SignedIn<Text>, asked: Search, paging: owned.Wanted<100>) -> Page<Product> {
+fn search(_: SignedIn<Bearer>, asked: Search, paging: owned.Wanted<100>) -> Page<Product> {
   filter = if asked.filter.is_blank() { filters.everything() } else { filters.parse(asked.filter) }
   query = db_query.build("products", filter, filters.parse_sort(asked.sort), _ => products())
   query.page<Product>(paging.page())

@@ -6,7 +6,7 @@ import server/db { Db, Tx }
 import server/http { SignedIn }
 import server/sheets
 import server/verbs { Verbs }
-import ./access
+import ./access { Bearer }
 import ./catalog
 import ./jobs
 import ./measure { Cost }
@@ -15,7 +15,7 @@ import ./product { Product, material_key }
 import ./rooms { Room }
 import ./takeoff { PricedLine }
 
-pub fn add_routes(edit router: http.Router<Text>) {
+pub fn add_routes(edit router: http.Router<Bearer>) {
   router.with(http.Options { cpu: 30s, memory: 1 << 30, time_limit: 1m }, group => {
     group.read("GET /jobs/:id/shopping-list", shopping_list)
     group.read("GET /jobs/:id/shopping-list.csv", download)
@@ -34,7 +34,7 @@ data ShoppingList {
 
 ShoppingList is Json { skip lines }  // Only rooms.csv needs them in the takeoff's order.
 
-fn shopping_list(caller: SignedIn<Text>, request: http.Request, id: Int) -> ShoppingList {
+fn shopping_list(caller: SignedIn<Bearer>, request: http.Request, id: Int) -> ShoppingList {
   // Everything is read in one snapshot, so an import can't change the prices partway through.
   claim db.snapshot.calls.size <= 1
   claim never uses Db except [db.snapshot, Tx.one, Tx.all, Tx.find]
@@ -85,7 +85,7 @@ fn refusal(reason: Reason) -> error.Error {
   }
 }
 
-fn download(caller: SignedIn<Text>, request: http.Request, id: Int) -> http.Response {
+fn download(caller: SignedIn<Bearer>, request: http.Request, id: Int) -> http.Response {
   list = shopping_list(caller, request, id)
   sheets.download("shopping-list-{id}.csv", as_sheet(list.materials))
 }
@@ -132,7 +132,7 @@ fn reads_as_date(sku: Str) -> Bool {
     and sku.bytes.any(byte => byte.is_digit())
 }
 
-fn download_rooms(caller: SignedIn<Text>, request: http.Request, id: Int) -> http.Response {
+fn download_rooms(caller: SignedIn<Bearer>, request: http.Request, id: Int) -> http.Response {
   list = shopping_list(caller, request, id)
   sheets.download("rooms-{id}.csv", as_rooms_sheet(list.lines))
 }
