@@ -77,6 +77,7 @@ pub fn choose(catalog: [Product], material: Str, unit: Unit, needed: Need) -> Li
 
   if needed == 0 { return [] }
   offers = best_value_first(catalog.filter(product => supplies(product, material, unit)))
+  prove every offer in offers { catalog.has(offer) and offer.is_for(material, unit) }
   if offers.is_empty() { fail Refusal.no_product }
   packs = offers.map(offer => Pack { size: offer.pack_size.units, price: offer.price.units })
   prove packs.size == catalog.count(product => product.is_for(material, unit))

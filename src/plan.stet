@@ -150,7 +150,15 @@ pub fn for_takeoff(lines: [Line], products: [Product]) -> Plan {
     }
 
     prove offers.count(product => product.is_for(first.material, first.unit))
-      == products.count(product => product.is_for(first.material, first.unit))
+        == products.count(product => product.is_for(first.material, first.unit)) by {
+      filter_keeps_count(
+        products,
+        offers,
+        product => material_key(product.material) == material_key(first.material),
+        product => product.is_for(first.material, first.unit),
+      )
+    }
+
     material = for_entry(entry, offers) catch reason {
       prove reason.holds(entry, products, total_of(materials))
       named = first_with_quantity(first.entry_key(), lines)

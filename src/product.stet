@@ -29,11 +29,12 @@ pub fn material_key(material: Str) -> Text { unicode.words(unicode.name_key(mate
 
 // Two names are the same if they have the same words, whatever their case and the space between
 // them. The claims use this and the code doesn't, so that a slip in `material_key` can't change
-// both.
-pub spec fn wording(name: Str) -> Text { unicode.words(unicode.name_key(name)).join(" ") }
+// both. It isn't a `spec fn`, since the prover couldn't then suppose that its calls return.
+pub fn wording(name: Str) -> Text { unicode.words(unicode.name_key(name)).join(" ") }
 
 // Whether a line with this material and unit may buy the product.
 pub spec fn Product.is_for(self, material: Str, unit: Unit) -> Bool {
+  opaque
   @unit == unit and wording(@material) == wording(material)
 }
 

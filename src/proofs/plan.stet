@@ -75,3 +75,17 @@ proof fn is_too_costly(material: Material, entry: [Line], products: [Product], s
   prove material.purchases[0].product.is_for(entry[0].material, entry[0].unit)
   prove is_sold(products, entry[0].material, entry[0].unit)
 }
+
+proof fn filter_keeps_count<T: Exact>(
+  items: [T],
+  kept: [T],
+  keeps: fn(T) -> Bool,
+  counts: fn(T) -> Bool,
+) {
+  require kept == items.filter(keeps),
+    every item in items {
+      if counts(item) { keeps(item) }
+    }
+
+  claim kept.count(counts) == items.count(counts)
+}
