@@ -1,10 +1,12 @@
 // Who is calling, and which rows they may reach. A statement takes each table from one of these
 // functions, and the library adds the owner's condition, so a handler can't forget it.
 
+import error
 import json { Json }
 import keys
 import sql { Row }
 import server/auth
+import server/db { Tx }
 import server/http { SignedIn, Staff }
 import server/row_ids
 import server/tables
@@ -48,6 +50,26 @@ pub fn sign_in(request: http.SignInRequest, admin_token: keys.Key) -> auth.SignI
 fn find_bearer(hash: [u8; 32]) -> auth.LookupResult<Bearer> {
   owner = Accounts.whole().find_by_token<TokenOwner>("token_hash", hash) else return :unknown
   :found(Bearer { account: owner.id, token_hash: copy hash[..] }, Int(owner.role))
+}
+
+data StoredToken is Row { token_hash: List<u8>? }
+
+// Fails with 401 if the caller's token has been replaced since they signed in. Otherwise it can't
+// be replaced until `tx` ends. The lock isn't a shared one, which a stream of the account's own
+// writes could keep held for ever.
+pub fn hold_token(caller: SignedIn<Bearer>, edit tx: Tx) {
+  claim if succeeds and caller.id.token_hash is not none {
+    any Tx.one<StoredToken>(_, _) returned found {
+      found is some(stored) and stored.token_hash == caller.id.token_hash
+    }
+  }
+
+  if caller.id.token_hash is none { return }  // The admin's token can't be replaced.
+  account = Accounts.writable(caller.owner())
+  stored = tx.one<StoredToken>("select token_hash from {account} for no key update")
+  if stored?.token_hash != caller.id.token_hash {
+    fail error.new(401, "this token has been replaced")
+  }
 }
 
 // ## Tables
@@ -104,7 +126,7 @@ pub Jobs is row_ids.Table {
   fn column() -> row_ids.Column { Jobs.whole().ids_in("id") }
 }
 
-pub fn own_jobs(caller: SignedIn<Bearer>) -> sql.Writable<Jobs> {
+fn own_jobs(caller: SignedIn<Bearer>) -> sql.Writable<Jobs> {
   claim before tables.OfMember.writable<Jobs>(member, _) {
     any http.SignedIn<Bearer>.owner(asked) returned owner {
       asked.id == caller.id and owner == member
@@ -114,6 +136,10 @@ pub fn own_jobs(caller: SignedIn<Bearer>) -> sql.Writable<Jobs> {
   Jobs.writable(caller.owner())
 }
 
+pub fn jobs_to_read(caller: SignedIn<Bearer>) -> sql.Rows<Jobs> { own_jobs(caller).read_only() }
+
+pub fn jobs_to_change(caller: SignedIn<Bearer>) -> sql.Writable<Jobs> { own_jobs(caller) }
+
 pub type TakeoffLines {}
 
 TakeoffLines is tables.OfParent {
@@ -122,6 +148,14 @@ TakeoffLines is tables.OfParent {
   parent_column = "job_id"
 }
 
-pub fn own_lines(caller: SignedIn<Bearer>, job_id: Int) -> sql.Writable<TakeoffLines> {
-  TakeoffLines.under(own_jobs(caller).as_parents()).writable().under_parent(job_id)
+fn lines_of(take jobs: sql.Writable<Jobs>, job_id: Int) -> sql.Writable<TakeoffLines> {
+  TakeoffLines.under(jobs.as_parents()).writable().under_parent(job_id)
+}
+
+pub fn lines_to_read(caller: SignedIn<Bearer>, job_id: Int) -> sql.Rows<TakeoffLines> {
+  lines_of(own_jobs(caller), job_id).read_only()
+}
+
+pub fn lines_to_change(caller: SignedIn<Bearer>, job_id: Int) -> sql.Writable<TakeoffLines> {
+  lines_of(jobs_to_change(caller), job_id)
 }

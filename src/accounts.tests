@@ -63,3 +63,28 @@ test "a request that's held open while its token is replaced gets 401, and chang
     expect write.send(new_sam).status() is 200 | 201 | 204
   })
 }
+
+test "however a request and the replacement of its token overlap, nothing changes after the answer" {
+  set_time_limit(5m)
+  write = each(Write.all)
+  with_sam(sam => {
+    (raced, (new_sam, rows)) =
+      simulate(only: [], () => tasks.all(() => write.send(sam), () => replace_sams_token()))
+    expect raced.status() is 200 | 201 | 204 | 401 and stored_rows() == rows
+    expect new_sam.get("/jobs").status() == 200 and sam.get("/jobs").status() == 401
+  })
+}
+
+test "of two staff who replace each other's tokens at once, just one does" {
+  with_sam(sam => {
+    (id, tom) = scenes.add_account("tom", "staff")
+    (by_sam, by_tom) = simulate(
+      only: [],
+      () => tasks.all(
+        () => sam.post("/accounts/{id}/token", ""),
+        () => tom.post("/accounts/2/token", ""),
+      ),
+    )
+    expect [by_sam.status(), by_tom.status()].sorted() == [201, 401]
+  })
+}

@@ -99,6 +99,8 @@ fn save(staff: Staff<Bearer>, edit tx: Tx, edition: Edition) {
     access.catalog_for_staff called and Tx.must_change called
   }
 
+  claim if succeeds { access.hold_token returned _ }
+
   // This has to come first. It locks the catalog's one row, so that imports take turns.
   tx.must_change("update {access.catalog_for_staff(staff)} set version = {edition.version}")
 

@@ -23,6 +23,9 @@ fn correct_price(staff: Staff<Bearer>, correction: Correction) -> Product {
   claim before save(_, _, saved) { saved == correction }
   claim if succeeds { db.transaction returned _ and save returned result }
 
+  // That transaction holds the caller's token.
+  claim if succeeds { access.hold_token returned _ }
+
   db.transaction(tx => save(staff, edit tx, correction))
 }
 

@@ -34,20 +34,20 @@ pub Job is Json
 Job is Searchable { skip takeoff }  // Its lines are deleted with it, so they need no ids.
 
 fn list_jobs(caller: SignedIn<Bearer>, paging: owned.Wanted<100>) -> Page<Heading> {
-  db.page<Heading>(access.own_jobs(caller).read_only(), "id", paging.page())
+  db.page<Heading>(access.jobs_to_read(caller), "id", paging.page())
 }
 
 // Someone else's job gets 404, as if it didn't exist.
 pub fn find_job(caller: SignedIn<Bearer>, edit tx: Tx, id: Int) -> Job {
-  heading = error.found(tx.find<Heading>(access.own_jobs(caller), id))
-  lines = tx.all<Line>("select * from {access.own_lines(caller, id)} order by position")
+  heading = error.found(tx.find<Heading>(access.jobs_to_read(caller), id))
+  lines = tx.all<Line>("select * from {access.lines_to_read(caller, id)} order by position")
   Job { id: heading.id, name: heading.name, takeoff: lines }
 }
 
 fn add_job(caller: SignedIn<Bearer>, edit tx: Tx, body: JobBody) -> Created<Job> {
   id = row.required(
     tx.execute_one<Int>(
-      "insert into {access.own_jobs(caller)} (name) values ({body.name}) returning id"
+      "insert into {access.jobs_to_change(caller)} (name) values ({body.name}) returning id"
     )
   )
   add_lines(caller, edit tx, id, body.takeoff)
@@ -55,20 +55,20 @@ fn add_job(caller: SignedIn<Bearer>, edit tx: Tx, body: JobBody) -> Created<Job>
 }
 
 fn replace_job(caller: SignedIn<Bearer>, edit tx: Tx, id: Int, body: JobBody) -> Job {
-  tx.must_change("update {access.own_jobs(caller)} set name = {body.name} where id = {id}")
-  tx.execute("delete from {access.own_lines(caller, id)}")
+  tx.must_change("update {access.jobs_to_change(caller)} set name = {body.name} where id = {id}")
+  tx.execute("delete from {access.lines_to_change(caller, id)}")
   add_lines(caller, edit tx, id, body.takeoff)
   find_job(caller, edit tx, id)
 }
 
 fn add_lines(caller: SignedIn<Bearer>, edit tx: Tx, id: Int, lines: [Line]) {
-  claim before access.own_lines(_, _) { takeoff.is_valid(lines) }
+  claim before access.lines_to_change(_, _) { takeoff.is_valid(lines) }
 
   takeoff.validate(lines)
   rows = List.filled_by(lines.size, position => StoredLine { position, line: lines[position] })
-  _ = tx.insert_all(access.own_lines(caller, id), rows)
+  _ = tx.insert_all(access.lines_to_change(caller, id), rows)
 }
 
 fn delete_job(caller: SignedIn<Bearer>, edit tx: Tx, id: Int) {
-  tx.must_change("delete from {access.own_jobs(caller)} where id = {id}")
+  tx.must_change("delete from {access.jobs_to_change(caller)} where id = {id}")
 }

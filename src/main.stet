@@ -27,7 +27,7 @@ claim before access.own_jobs(caller) inside http.run_route {
 }
 
 // There's no other way to a job or its lines, even for staff.
-claim never uses tables.OfMember.writable except [access.own_jobs]
+claim never uses tables.OfMember.writable except [access.own_jobs, access.hold_token]
 claim never uses tables.OfMember.readable
 claim never uses tables.OfMember.as_parents
 
@@ -37,7 +37,7 @@ claim never uses tables.OfMember.whole except [
   access.Jobs.column,
 ]
 
-claim never uses tables.OfParent.under except [access.own_lines]
+claim never uses tables.OfParent.under except [access.lines_of]
 claim never uses tables.OfParent.whole
 
 // Only an import and a correction write the catalog, and only inside a transaction.
@@ -55,6 +55,17 @@ claim never uses owned.Whole.for_staff except [
   access.catalog_for_staff,
   access.accounts_for_staff,
 ]
+
+// A request holds its caller's token before it can write an account or a job, so a token that has
+// been replaced can't. An import and a correction have claims of their own, since they hold it
+// last.
+claim before access.accounts_for_staff(_) inside http.run_route { access.hold_token returned _ }
+claim before access.jobs_to_change(_) inside http.run_route { access.hold_token returned _ }
+
+claim before access.hold_token(caller, _) inside http.run_route {
+  (any http.Call<http.SignedIn<Bearer>>.verified returned admitted { admitted.id == caller.id })
+    or any http.Call<http.Staff<Bearer>>.verified returned admitted { admitted.id == caller.id }
+}
 
 fn add_routes(edit router: http.Router<Bearer>) {
   accounts.add_routes(edit router)
