@@ -16,6 +16,7 @@ None.
 10. Only staff can change a price.
 11. A correction changes that product's price, and no other product or field. One that's refused changes nothing.
 12. Extra spaces between a name's words never change what I buy.
+13. Once a token has been replaced, it can change nothing.
 
 ## Other rules
 - Pieces are rounded up to a whole one. Areas and lengths are rounded up to 0.0001, the precision of a pack's size, so rounding never buys a pack that the exact fraction wouldn't.
@@ -48,6 +49,7 @@ None.
 - The compressed catalog is kept in memory. After a correction, a restart or another server's import, a server compresses it once, when it's first asked. While corrections come faster than it can be compressed, fetches of it queue up. A catalog of under 1 KB is sent as it is.
 - Staff have their own jobs, and can't see anyone else's. If a job is saved twice at once, one whole version wins.
 - Staff may issue a token for any account but the admin's, and so could act as its owner. That ends the owner's own token.
+- A write whose token is replaced while it's under way is either saved before the replacement is answered, or gets 401. A request that changes nothing may still be answered, such as a read, or a repeat under an `idempotency-key`. If two staff replace each other's tokens at once, one of them gets 401.
 - The number of jobs isn't private. They're numbered from one counter, so the gaps in my ids count the jobs that others have added.
 - An estimator's use isn't limited. They can save any number of jobs, and many long searches at once can hold up everyone's.
 - In either CSV, a cell that a spreadsheet would run as a formula or change as a number, such as 007, has a ' before it. If a list has a SKU that reads as an English date, such as MAR12, so does each of its SKUs that has a digit. SKUs are marked only where that's needed, and a material or a room with such a name isn't marked.

@@ -72,7 +72,7 @@ All but `GET /healthz` need a bearer token.
 | Route | Does |
 |-|-|
 | `POST /accounts` | Staff add an account, whose role is `estimator` or `staff` |
-| `POST /accounts/:id/token` | Staff give it a new token, which ends its last one. Account 1 is the admin's, whose only token is ADMIN_TOKEN, so that gets 409 |
+| `POST /accounts/:id/token` | Staff give it a new token, which ends its last one, even for a write that has already begun. Account 1 is the admin's, whose only token is ADMIN_TOKEN, so that gets 409 |
 | `PUT /catalog` | Staff replace the whole catalog from CSV |
 | `GET /catalog` | The whole catalog as JSON, gzipped if the client accepts that, with an ETag |
 | `GET /products?filter=&sort=` | Searches on `material`, `unit`, `price`, `pack_size`, `name` and `sku` |
@@ -116,6 +116,7 @@ NOTES.md has the limits and the finer rules.
 - Reordering an entry's lines, or splitting one at the same waste, doesn't change its quantity needed. That the same packs are then bought is only tested.
 - A takeoff's lines are checked as a job is saved. The check fails exactly when a line repeats a room, material and unit, or takes its entry's sum over the limit. Which line and code it gives is only tested.
 - A request reaches only the jobs of the account whose token it has, even if that's staff. But staff can issue a token for any account except the admin's, and so get at its jobs.
+- A request can't write an account or a job, and an import or a correction can't succeed, until it has read its account's token from the database and found it to be the one that it was sent with. The admin's token isn't stored, and so isn't read. That the token then can't be replaced until the write commits is only tested.
 - Only an import or a correction writes the catalog, each in one transaction. A server doesn't keep an imported catalog until that has committed.
 - Only a caller who is signed in as staff can change products. Which accounts count as staff is only tested.
 - A correction saves the product that it found, with just the price changed, and replies with that once it has committed. It's only tested that it finds the right product, that it changes nothing else in the products, and that a refusal changes nothing.
@@ -136,7 +137,7 @@ NOTES.md has the limits and the finer rules.
 - Names beyond ASCII or with extra spaces, in takeoffs and searches.
 - That larger entries are planned too, for a sample of suppliers who charge by the unit, with up to 50 sizes and discounts for bundles and pallets. Some others like them may be refused.
 - That the largest sizes and prices don't overflow the search or the table that it falls back on, and how long they take.
-- That an account has just one working token.
+- That an account has just one working token, and that each kind of write changes nothing once its token's replacement has been answered. That's tried in races, and across two real servers (test/tokens.py).
 - Catalog searches, compressing once, imports that race or fail partway, and reads during an import.
 - That a changed price gives the catalog a new version, so that no server or client keeps a stale copy. Corrections are compared with a plain model, among imports and restarts, and are tried in races and under faults.
 - That no reply to another estimator or to staff depends on what's in my jobs, and that they can't change them.

@@ -22,6 +22,7 @@ data NewAccount is Json { name: Name, role: Role }
 data Added is Json, Row { id: Int }
 
 fn add_account(staff: Staff<Bearer>, edit tx: Tx, new: NewAccount) -> Created<Added> {
+  access.hold_token(http.caller_of_staff(staff), edit tx)
   Created(row.required(tx.execute_one<Added>("""
     insert into {access.accounts_for_staff(staff)} (name, role) values ({new.name}, {new.role})
     returning *
@@ -34,6 +35,7 @@ fn replace_token(staff: Staff<Bearer>, edit tx: Tx, id: Int) -> http.Response {
     fail error.new(409, "this account's token is the setting ADMIN_TOKEN", code: "admin_account")
   }
 
+  access.hold_token(http.caller_of_staff(staff), edit tx)
   token = auth.new_token()
   tx.must_change(
     "update {access.accounts_for_staff(staff)} set token_hash = {token.hash} where id = {id}"

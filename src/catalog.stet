@@ -111,4 +111,7 @@ fn save(staff: Staff<Bearer>, edit tx: Tx, edition: Edition) {
       batch.map(product => StoredProduct { product, material_key: material_key(product.material) })
     _ = tx.insert_all(products, rows)
   }
+
+  // This comes last, so that a long import doesn't hold up the token's replacement.
+  access.hold_token(http.caller_of_staff(staff), edit tx)
 }

@@ -26,7 +26,13 @@ fn correct_price(staff: Staff<Bearer>, correction: Correction) -> Product {
   // That transaction holds the caller's token.
   claim if succeeds { access.hold_token returned _ }
 
-  db.transaction(tx => save(staff, edit tx, correction))
+  db.transaction(tx => {
+    corrected = save(staff, edit tx, correction)
+
+    // As in an import, the account is locked after the catalog, so the two can't deadlock.
+    access.hold_token(http.caller_of_staff(staff), edit tx)
+    corrected
+  })
 }
 
 fn save(staff: Staff<Bearer>, edit tx: Tx, correction: Correction) -> Product {

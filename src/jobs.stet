@@ -45,6 +45,7 @@ pub fn find_job(caller: SignedIn<Bearer>, edit tx: Tx, id: Int) -> Job {
 }
 
 fn add_job(caller: SignedIn<Bearer>, edit tx: Tx, body: JobBody) -> Created<Job> {
+  access.hold_token(caller, edit tx)
   id = row.required(
     tx.execute_one<Int>(
       "insert into {access.jobs_to_change(caller)} (name) values ({body.name}) returning id"
@@ -55,6 +56,7 @@ fn add_job(caller: SignedIn<Bearer>, edit tx: Tx, body: JobBody) -> Created<Job>
 }
 
 fn replace_job(caller: SignedIn<Bearer>, edit tx: Tx, id: Int, body: JobBody) -> Job {
+  access.hold_token(caller, edit tx)
   tx.must_change("update {access.jobs_to_change(caller)} set name = {body.name} where id = {id}")
   tx.execute("delete from {access.lines_to_change(caller, id)}")
   add_lines(caller, edit tx, id, body.takeoff)
@@ -70,5 +72,6 @@ fn add_lines(caller: SignedIn<Bearer>, edit tx: Tx, id: Int, lines: [Line]) {
 }
 
 fn delete_job(caller: SignedIn<Bearer>, edit tx: Tx, id: Int) {
+  access.hold_token(caller, edit tx)
   tx.must_change("delete from {access.jobs_to_change(caller)} where id = {id}")
 }
