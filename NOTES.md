@@ -9,7 +9,7 @@ None.
 3. I never buy a spare pack: take any one away, and the quantity is no longer covered.
 4. I only get packs of the material that I asked for, in its kind of unit. An area never turns into lengths.
 5. No other mix of the catalog's packs covers the quantity for less money. If an entry has at most 100 products, and needs at most 500 m2, 500 m or 5,000,000 pieces, I'm never refused for too many mixes.
-6. I see one whole catalog: the latest import, with every correction since. An import that fails changes nothing.
+6. I see one whole catalog: the latest import, with every correction since that was answered before I asked. An import that fails changes nothing.
 7. No other estimator can see or change my jobs.
 8. The shares of an entry add up to its cost, and the rooms add up to the total, to the cent. No share is a whole cent or more from its exact proportion.
 9. Splitting a line between rooms, at the same waste, or reordering lines, never changes which packs I buy.
@@ -46,7 +46,7 @@ None.
 - A correction that changes a price gives the catalog a new version and ETag, and one that doesn't leaves them alone. A version always means the same products at the same prices, but after corrections the same prices may come under another version.
 - A name or a SKU can't have a NUL character. That gets 400, which doesn't say which line has it.
 - `GET /healthz` doesn't ask the database, so it gives 200 while that's down and other routes give 503.
-- The compressed catalog is kept in memory. After a correction, a restart or another server's import, a server compresses it once, when it's first asked. While corrections come faster than it can be compressed, fetches of it queue up. A catalog of under 1 KB is sent as it is.
+- The compressed catalog is kept in memory. After a correction, a restart or another server's import, a server compresses it once, when it's first asked. While corrections come faster than it can be compressed, the fetches that are waiting share the next copy, so each waits for two compressions at most, and for any import that's being saved. That copy may lack a correction that was answered after the fetch was sent. A catalog of under 1 KB is sent as it is.
 - Staff have their own jobs, and can't see anyone else's. If a job is saved twice at once, one whole version wins.
 - Staff may issue a token for any account but the admin's, and so could act as its owner. That ends the owner's own token.
 - A write whose token is replaced while it's under way is either saved before the replacement is answered, or gets 401. A request that changes nothing may still be answered, such as a read, or a repeat under an `idempotency-key`. If two staff replace each other's tokens at once, one of them gets 401.

@@ -120,7 +120,7 @@ NOTES.md has the limits and the finer rules.
 - Only an import or a correction writes the catalog, each in one transaction. A server doesn't keep an imported catalog until that has committed.
 - Only a caller who is signed in as staff can change products. Which accounts count as staff is only tested.
 - A correction saves the product that it found, with just the price changed, and replies with that once it has committed. It's only tested that it finds the right product, that it changes nothing else in the products, and that a refusal changes nothing.
-- `GET /catalog` gives the version that it has just read from the database. When it loads the products, it reads them and the version at one moment. That the products it sends are that version's is only tested.
+- `GET /catalog` gives the version that it has just read from the database, or else a copy that its server has marked as read after the request arrived. When it loads the products, it reads them and the version at one moment. It's only tested that such a copy has every correction answered before the request, and that the products it sends are that version's.
 - A shopping list reads its job, its products and the catalog's version at one moment, and its entries, lines, rooms and total are the plan made from those.
 
 **Where the proofs stop:**
@@ -143,4 +143,5 @@ NOTES.md has the limits and the finer rules.
 - That no reply to another estimator or to staff depends on what's in my jobs, and that they can't change them.
 - The largest catalog with the largest job, on two real servers (test/largest.py). On four cores, importing 200,000 products takes about 5 s, and planning 1,000 lines from them about 2 s.
 - Corrections to 200,000 products on two real servers, many at once and during an import (test/corrections.py). One takes a few milliseconds unless it waits for an import, and each server's next `GET /catalog` about half a second.
+- That during a run of corrections, a fetch takes at most three times as long as that one. With 200,000 products, 18 corrections and ten fetches a second, the slowest takes about twice as long (slow/fetches.py, which is run by hand).
 - Entries, shares and rooms on real servers, against Python's fractions (test/rooms.py). One material in 1,000 rooms, with the longest names and 1,000 different denominators, takes under a second to save or to plan.

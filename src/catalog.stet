@@ -28,6 +28,13 @@ spec fn is_current(version: Str) -> Bool {
   any current_version(_) returned stored { stored == version }
 }
 
+// Whether this version was kept in a turn that began during the call.
+spec fn is_from_later_turn(version: Str) -> Bool {
+  any Kept.kept_after(turn) returned found {
+    Kept.last_turn returned turn and found is some(kept) and kept.version == version
+  }
+}
+
 fn find_kept() -> Frozen<Compressed>? {
   claim if succeeds and result is some(kept) { is_current(kept.version) }
 
@@ -35,14 +42,22 @@ fn find_kept() -> Frozen<Compressed>? {
 }
 
 fn show_catalog(_: SignedIn<Bearer>, request: http.Request) -> http.Response {
-  claim before Compressed.response_for(sent, _) { is_current(sent.version) }
+  claim before Compressed.response_for(sent, _) {
+    is_current(sent.version) or is_from_later_turn(sent.version)
+  }
 
-  // The request whose turn came first may have done the work, so look again before doing it.
-  kept = find_kept() else compressed.in_turn(() => find_kept() else restore(request))
+  // Requests ahead of this one may do the work. What they read after it arrived will do even if
+  // it's been corrected again since, so it waits for two compressions at most.
+  arrived_in = Kept.last_turn()
+  kept = find_kept() else compressed.in_turn(() => {
+    // Others are waiting for this, so it carries on if its own client leaves.
+    as_cleanup(() => Kept.kept_after(arrived_in) else find_kept() else restore(request))
+  })
+
   kept.response_for(request)
 }
 
-// For a server that has restarted since the import, or that didn't make it.
+// For a server that has restarted since the import or didn't make it, and after a correction.
 fn restore(request: http.Request) -> Frozen<Compressed> {
   claim if succeeds { is_current(result.version) }
 

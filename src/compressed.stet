@@ -31,16 +31,29 @@ pub fn Compressed.response_for(self, request: http.Request) -> http.Response {
   @response.response_for(request)
 }
 
-pub type Shelf { latest: Frozen<Compressed>? = none }
+// Turns are numbered from 1, and `kept_in` is the one in which `latest` was read or imported.
+pub type Shelf { latest: Frozen<Compressed>? = none, kept_in: Int = 0, turn: Int = 0 }
 
 pub fn Shelf.new() -> Shelf { Shelf {} }
 
 pub fn Shelf.last_kept(self) -> Frozen<Compressed>? { @latest }
 
-pub fn Shelf.keep(edit self, take compressed: Frozen<Compressed>) { @latest = compressed }
+pub fn Shelf.last_turn(self) -> Int { @turn }
+
+pub fn Shelf.begin_turn(edit self) { @turn += 1 }
+
+// If `turn` came from `last_turn`, this has all that was saved before that call.
+pub fn Shelf.kept_after(self, turn: Int) -> Frozen<Compressed>? {
+  if @kept_in > turn { @latest } else { none }
+}
+
+pub fn Shelf.keep(edit self, take compressed: Frozen<Compressed>) {
+  @latest = compressed
+  @kept_in = @turn
+}
 
 // Every estimator sees the same catalog, so all requests can share this.
-pub locked port Kept = Shelf { last_kept, keep }
+pub locked port Kept = Shelf { last_kept, last_turn, begin_turn, kept_after, keep }
 pub locked port Turns = Semaphore
 
 // Another server may have imported since, so a caller has to say which version is current.
@@ -52,7 +65,10 @@ pub fn find(version: Str) -> Frozen<Compressed>? {
 // Whatever calls `Kept.keep` does so in its turn. So a crowd of requests doesn't compress the same
 // catalog many times over, and an old one never replaces a newer.
 pub fn in_turn<R: Owned>(f: fn() -> R fails error.Error) -> R {
-  semaphore.with_permit(Turns, f) catch tasks.CancelReason(_) {
+  semaphore.with_permit(Turns, () => {
+    Kept.begin_turn()
+    f()
+  }) catch tasks.CancelReason(_) {
     fail error.unavailable("the catalog is being replaced")
   }
 }
