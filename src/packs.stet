@@ -145,6 +145,14 @@ pub proof fn order_is_ignored(
   prove is_permutation(offers, others)
   if best_value_first(offers) returns first and best_value_first(others) returns second {
     prove is_permutation(first, second)
+    prove every at in 1..second.size {
+      second[at - 1].is_better_value_than(second[at]) or second[at - 1] == second[at]
+    } by {
+      prove catalog.has(second[at - 1]) and catalog.has(second[at])
+      prove second[at - 1].sku != second[at].sku or second[at - 1] == second[at]
+      prove not second[at].is_better_value_than(second[at - 1])
+    }
+
     permutation_sorted(first, second, (a, b) => a.is_better_value_than(b))
   }
 }
