@@ -41,9 +41,8 @@ fn lowest_prices(packs: [Pack], needed: Size) -> List<Cents> {
   var table = List.filled(needed + 1, Cents(out_of_reach))
   table[0] = 0
   for at, pack in reverse packs {
-    invariant table.size == needed + 1 and is_table_of(table, packs[at..])
+    invariant is_table_of(table, packs[at..])  // It has the prices for the packs done so far.
 
-    prove packs[at..][1..] == packs[at + 1..]
     allow(edit table, pack.size, pack.price, proof_only(packs[at..]))
   }
 
@@ -56,13 +55,7 @@ simd fn allow(edit table: [Cents], size: Size, price: Cents, packs: ProofOnly<Li
   proved require is_table_of(table, packs[1..])
   claim is_table_of(table, packs)
 
-  for amount in 0..min(size, table.size) {
-    invariant every other in 0..table.size {
-      table[other] == lowest(if other < amount { packs } else { packs[1..] }, other)
-    }
-
-    table[amount] = min(table[amount], price)
-  }
+  for amount in 0..min(size, table.size) { table[amount] = min(table[amount], price) }
 
   for amount in size..table.size {
     invariant every other in 0..table.size {
@@ -82,14 +75,13 @@ fn trace_back(packs: [Pack], table: [Cents]) -> List<Size> {
   claim result.size == packs.size
   claim mix_size(packs, result) >= needed and mix_price(packs, result) <= lowest(packs, needed)
 
-  proof is_in_reach(packs, needed)
   var counts = List.filled(packs.size, Size(0)), left = table.size - 1
-  proof mixes.none_of_each(packs, counts)
   while left > 0 {
-    invariant counts.size == packs.size and 0 <= left <= needed
     invariant mix_size(packs, counts) + left >= needed
     invariant mix_price(packs, counts) + table[left] <= table[needed]
 
+    // No claim needs these steps, but they show that there's always such a pack.
+    proof is_in_reach(packs, needed)
     proof has_last_pack(packs, left)
     prove any pack in packs { pack.price + table[max(left - pack.size, 0)] <= table[left] }
     at = packs.find_where(pack => pack.price + table[max(left - pack.size, 0)] <= table[left])

@@ -98,8 +98,6 @@ fn Sum.rounded_up(self, unit: Unit) -> Need? {
   prove if above >= 0 and below >= 1 {
     (steps.value() * unit.step.units <= Amount(100_000_000_000).units)
       == (Amount(100_000_000_000).units * below >= above)
-  } by {
-    cases unit
   }
 
   Need.of(Amount.units(try steps.mul_int(unit.step.units).to_int()))
