@@ -39,7 +39,7 @@ None.
 - In a search, only `material` matches as it does in a takeoff. For other fields `=` is exact, so `unit = "M2"` finds nothing, and `contains` and `starts_with` only ignore the case of A to Z.
 - Each page of a search comes from one catalog. If there's an import between two pages, the second comes from the new one. The same goes for a correction, so a search that's sorted by price may show that product twice or miss it.
 - One bad row or a repeated SKU refuses a whole import, and so does a file with no products. Extra columns are ignored, even if they share a name, but a product's own can't be repeated.
-- README.md's rule on ditto marks covers the header too, and counts a tab or a no-break space as a space.
+- README.md's rule on ditto marks covers the header too, and counts a tab or a no-break space as a space. A stray quote that's followed by text, as in `"Premium`, looks like any cell of several lines, so it still takes in the rows up to a later quote.
 - A correction lasts until that product is corrected again, or until the next import, whose file has the last word on every price. No history is kept.
 - A correction's SKU isn't trimmed or matched as a name is, so any other spelling gets 404, and so does a blank one. Its price may be in quotes.
 - Corrections and imports that are sent at once take turns, and the last wins. A correction ignores an `idempotency-key`, as an import does, so a retry sets the price again.

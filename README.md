@@ -133,7 +133,7 @@ NOTES.md has the limits and the finer rules.
 **Only tested:**
 - The size of each unit's step, reading fractions and CSV, loading a job and its products, and writing the JSON and the CSV. Costs are compared with a plain search at real sizes, both in the planner and from an import through to a shopping list.
 - That a job from before rooms still opens, and buys the same packs. A stored catalog and job also follow the rule on spaces in names, even if the job then has a repeat.
-- That ditto marks and other stray quotes never drop a row from an import.
+- That ditto marks never drop a row from an import.
 - Names beyond ASCII or with extra spaces, in takeoffs and searches.
 - That larger entries are planned too, for a sample of suppliers who charge by the unit, with up to 50 sizes and discounts for bundles and pallets. Some others like them may be refused.
 - That the largest sizes and prices don't overflow the search or the table that it falls back on, and how long they take.
