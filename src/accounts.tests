@@ -1,8 +1,9 @@
 import keys
 import tasks
 import server/scenarios { Reply, TestClient, wait }
-import server/test_db
-import ./scenes { admin, import_sample_catalog, job_body, line, test_keys, with_server, with_token }
+import ./scenes {
+  admin, import_sample_catalog, job_body, line, stored_rows, test_keys, with_server, with_token,
+}
 
 with scenarios
 with Keys, keys.KeyChecks = test_keys()
@@ -31,14 +32,6 @@ fn with_sam(scene: fn(TestClient)) {
     expect sam.post("/jobs", job_body("Loft", [line("Trim", "m", "1", "0")])).int_at("id") == 1
     scene(sam)
   })
-}
-
-fn stored_rows() -> List<List<Text?>> {
-  test_db.rows("""
-    select account::text from account union all select product::text from product
-    union all select catalog::text from catalog union all select job::text from job
-    union all select takeoff_line::text from takeoff_line order by 1
-    """)
 }
 
 // Returns a client with Sam's new token, and all that's stored just after it's been answered.

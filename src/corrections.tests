@@ -1,30 +1,18 @@
 import keys
 import tasks
 import server/scenarios { Reply, TestClient, anonymous, kill, set_peer, start, wait }
-import server/test_db
 import ./scenes {
-  add_account, add_estimator, admin, import_catalog, job_body, line_in, skus, test_keys,
-  with_server, with_token,
+  add_account, add_estimator, admin, import_catalog, import_sample_catalog, job_body, line_in,
+  search_products, skus, stored_rows, test_keys, with_server, with_token,
 }
 
 with scenarios
 with Keys, keys.KeyChecks = test_keys()
 
-fn import_five() {
-  reply = import_catalog([
-    "B-1,Plasterboard sheet,Board,m2,2.88,9.50",
-    "B-10,Plasterboard bundle,Board,m2,28.8,85.00",
-    "T-24,Trim 2.4 m,Trim,m,2.4,6.00",
-    "T-36,Trim 3.6 m,Trim,m,3.6,8.40",
-    "S 4/40,Screws,Screws,piece,100,4.00",
-  ])
-  expect reply.status() == 200
-}
-
 // The scene is given Ann, who has saved job 1.
 fn with_saved_job(scene: fn(TestClient)) {
   with_server(() => {
-    import_five()
+    import_sample_catalog()
     ann = add_estimator("ann")
     lines = [
       line_in("Kitchen", "Board", "m2", "10", "1/10"),
@@ -47,16 +35,7 @@ fn bought(ann: TestClient) -> Text {
   "{packs} {list.text_at("materials.0.purchases.0.product.sku")} for {list.json_at("total")}"
 }
 
-fn search(filter: Str, sort: Str = "") -> Reply {
-  admin().get("/products?filter={filter.percent_encode()}&sort={sort}")
-}
-
-fn price_of(sku: Str) -> Text { search("sku = \"{sku}\"").json_at("items.0.price") }
-
-// All that's stored of the products and their version.
-fn stored_rows() -> List<List<Text?>> {
-  test_db.rows("select product::text, version from product, catalog order by sku")
-}
+fn price_of(sku: Str) -> Text { search_products("sku = \"{sku}\"").json_at("items.0.price") }
 
 test "a correction replies with the product, and a saved job uses its price" {
   with_saved_job(ann => {
@@ -64,7 +43,7 @@ test "a correction replies with the product, and a saved job uses its price" {
     expect reply.status() == 200
       and reply.body
         == `{"sku":"B-10","name":"Plasterboard bundle","material":"Board","unit":"m2","pack_size":28.8000,"price":90.00}`
-    expect reply.body == search(`sku = "B-10"`).json_at("items.0")
+    expect reply.body == search_products(`sku = "B-10"`).json_at("items.0")
     expect bought(ann) == "9 B-1 for 85.50"
     expect ann.get("/jobs/1/shopping-list").json_at("rooms")
       == `[{"room":"Kitchen","cost":37.92},{"room":"Hall","cost":47.58}]`
@@ -78,10 +57,12 @@ test "a correction replies with the product, and a saved job uses its price" {
 
 test "searches filter and sort on corrected prices" {
   with_saved_job(ann => {
+    import_sample_catalog(more: ["S 4/40,Screws,Screws,piece,100,4.00"])
     expect correct("T-36", "5.00").status() == 200 and correct("S 4/40", "7.25").status() == 200
-    found = search("price < 8", "price")
-    expect skus(found, "items") == "T-36 T-24 S 4/40"
-    expect [0, 1, 2].map(at => found.json_at("items.{at}.price")) == ["5.00", "6.00", "7.25"]
+    found = search_products("price < 8", "price")
+    expect skus(found, "items") == "S-100 T-36 T-24 S 4/40"
+    expect [0, 1, 2, 3].map(at => found.json_at("items.{at}.price"))
+      == ["4.00", "5.00", "6.00", "7.25"]
     expect bought(ann) == "1 B-10 for 85.00"
   })
 }
@@ -102,7 +83,7 @@ test "a price may be in quotes" {
 
 test "a bad correction is refused, and changes nothing" {
   with_saved_job(_ => {
-    before = (search("").body, stored_rows())
+    before = (search_products("").body, stored_rows())
     for price in ["-1", "-0.01", "1.005", "10000000.01", "1e400", "null", `"1.005"`, `"low"`] {
       expect correct("B-10", price).status() == 400
     }
@@ -116,7 +97,7 @@ test "a bad correction is refused, and changes nothing" {
     }
 
     expect correct("B-10\0", "1").status() == 400
-    expect (search("").body, stored_rows()) == before
+    expect (search_products("").body, stored_rows()) == before
   })
 }
 
@@ -145,7 +126,7 @@ test "the next import has the last word, even if it's the same file" {
     before = ann.get("/catalog").body
     expect correct("B-10", "90.00").status() == 200
     expect ann.get("/catalog").body != before
-    import_five()
+    import_sample_catalog()
     expect price_of("B-10") == "85.00" and bought(ann) == "1 B-10 for 85.00"
     expect ann.get("/catalog").body == before
   })
@@ -186,7 +167,7 @@ fn priced(a: Int, b: Int) -> Map<Sku, Int> { Map.of_pairs([(Sku.a, a), (Sku.b, b
 
 // Whether a search and the compressed catalog both have just these products.
 fn is_served(prices: Map<Sku, Int>) -> Bool {
-  search("").json_at("items") == json_at(prices)
+  search_products("").json_at("items") == json_at(prices)
     and admin().get("/catalog").json_at("products") == json_at(prices)
 }
 

@@ -35,16 +35,16 @@ pub fn import_catalog(rows: [Str]) -> Reply {
   admin().put("/catalog", "sku,name,material,unit,pack_size,price\n{rows.join("\n")}", :text)
 }
 
-pub fn import_sample_catalog() {
-  reply = import_catalog([
+pub fn import_sample_catalog(more: [Str] = []) {
+  rows: List<Str> = [
     "B-1,Plasterboard sheet,Board,m2,2.88,9.50",
     "B-10,Plasterboard bundle,Board,m2,28.8,85.00",
     "S-100,Screws (bag),Screws,piece,100,4.00",
     "S-1000,Screws (tub),Screws,piece,1000,30.00",
     "T-24,Trim 2.4 m,Trim,m,2.4,6.00",
     "T-36,Trim 3.6 m,Trim,m,3.6,8.40",
-  ])
-  expect reply.status() == 200
+  ]
+  expect import_catalog(rows + more).status() == 200
 }
 
 // Names beyond ASCII. The first two differ only in their accents, and so are different materials.
@@ -81,6 +81,20 @@ pub const foreign_names: List<(Text, Text)> = [
   ("MASSBAND", "M-1"),
   ("бРУС", "R-1"),
 ]
+
+// `more` is the rest of the query, such as "&limit=3".
+pub fn search_products(filter: Str, sort: Str = "", more: Str = "") -> Reply {
+  admin().get("/products?filter={filter.percent_encode()}&sort={sort}{more}")
+}
+
+// Every row that a request could change.
+pub fn stored_rows() -> List<List<Text?>> {
+  test_db.rows("""
+    select account::text from account union all select product::text from product
+    union all select catalog::text from catalog union all select job::text from job
+    union all select takeoff_line::text from takeoff_line order by 1
+    """)
+}
 
 // The SKUs in a reply's list of products, with spaces between them.
 pub fn skus(reply: Reply, list: Str) -> Text {

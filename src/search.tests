@@ -1,18 +1,14 @@
 import keys
 import server/scenarios { Reply }
 import ./scenes {
-  admin, foreign_names, import_foreign_catalog, import_oak_boards, import_sample_catalog, skus,
-  test_keys, with_server,
+  admin, foreign_names, import_foreign_catalog, import_oak_boards, import_sample_catalog,
+  search_products, skus, test_keys, with_server,
 }
 
 with scenarios
 with Keys, keys.KeyChecks = test_keys()
 
-fn ask(filter: Str, sort: Str = "", more: Str = "") -> Reply {
-  admin().get("/products?filter={filter.percent_encode()}&sort={sort}{more}")
-}
-
-fn found(filter: Str, sort: Str = "") -> Text { skus(ask(filter, sort), "items") }
+fn found(filter: Str, sort: Str = "") -> Text { skus(search_products(filter, sort), "items") }
 
 test "products are found by material, unit and price" {
   with_server(() => {
@@ -23,7 +19,7 @@ test "products are found by material, unit and price" {
     expect found(`unit != "m" and price > 9.5`, "-price") == "B-10 S-1000"
     expect found(`pack_size = 2.88`) == "B-1"
     expect found(`material = "'; drop table product; --"`) == ""
-    expect ask(`material = "trim"`).text_at("items.0.material") == "Trim"
+    expect search_products(`material = "trim"`).text_at("items.0.material") == "Trim"
   })
 }
 
@@ -39,7 +35,7 @@ test "a material beyond ASCII is found whatever its case, spaces and way of typi
     expect found(`material in ("ÉTAI", "брус")`) == "F-2 R-1"
     expect found(`material != "ÉTAI" and price < 4`) == "F-1 G-1"
     expect found(`material = "Ètai"`) == "" and found(`material = "石膏ホート"`) == ""
-    expect ask(`material = "γύψος"`).text_at("items.0.material") == "Γύψος"
+    expect search_products(`material = "γύψος"`).text_at("items.0.material") == "Γύψος"
   })
 }
 
@@ -47,7 +43,7 @@ test "a material is found whatever space is between its words, and is shown as i
   with_server(() => {
     for gap in ["  ", "\t", "\u{a0}"] {
       import_oak_boards(gap)
-      reply = ask(`material = "oak board"`)
+      reply = search_products(`material = "oak board"`)
       expect skus(reply, "items") == "O-1 O-10"
       expect [0, 1].map(at => reply.text_at("items.{at}.material"))
         == ["Oak board", "Oak{gap}board"]
@@ -61,9 +57,9 @@ test "a material is found whatever space is between its words, and is shown as i
 test "pages follow the sort order" {
   with_server(() => {
     import_sample_catalog()
-    first = ask("", "material,-price", "&limit=3")
+    first = search_products("", "material,-price", "&limit=3")
     expect skus(first, "items") == "B-10 B-1 S-1000"
-    second = ask("", "material,-price", "&limit=3&after={first.text_at("next")}")
+    second = search_products("", "material,-price", "&limit=3&after={first.text_at("next")}")
     expect skus(second, "items") == "S-100 T-36 T-24"
   })
 }
@@ -71,9 +67,9 @@ test "pages follow the sort order" {
 test "a search that makes no sense is refused" {
   with_server(() => {
     for filter in ["price <", `price = "low"`, `color = "red"`, `material_key = "trim"`] {
-      expect ask(filter).status() == 400
+      expect search_products(filter).status() == 400
     }
 
-    expect ask("", "color").status() == 400
+    expect search_products("", "color").status() == 400
   })
 }
