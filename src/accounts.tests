@@ -2,7 +2,8 @@ import keys
 import tasks
 import server/scenarios { Reply, TestClient, wait }
 import ./scenes {
-  admin, import_sample_catalog, job_body, line, stored_rows, test_keys, with_server, with_token,
+  admin, import_sample_catalog, job_body, json_line, stored_rows, test_keys, with_server,
+  with_token,
 }
 
 with scenarios
@@ -29,7 +30,7 @@ fn with_sam(scene: fn(TestClient)) {
     import_sample_catalog()
     (_, sam) = scenes.add_account("sam", "staff")
     _ = scenes.add_account("ann", "estimator")
-    expect sam.post("/jobs", job_body("Loft", [line("Trim", "m", "1", "0")])).int_at("id") == 1
+    expect sam.post("/jobs", job_body("Loft", [json_line("Trim", "m", "1", "0")])).int_at("id") == 1
     scene(sam)
   })
 }

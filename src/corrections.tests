@@ -2,7 +2,7 @@ import keys
 import tasks
 import server/scenarios { Reply, TestClient, anonymous, kill, set_peer, start, wait }
 import ./scenes {
-  add_account, add_estimator, admin, import_catalog, import_sample_catalog, job_body, line_in,
+  add_account, add_estimator, admin, import_catalog, import_sample_catalog, job_body, json_line_in,
   search_products, skus, stored_rows, test_keys, with_server, with_token,
 }
 
@@ -15,8 +15,8 @@ fn with_saved_job(scene: fn(TestClient)) {
     import_sample_catalog()
     ann = add_estimator("ann")
     lines = [
-      line_in("Kitchen", "Board", "m2", "10", "1/10"),
-      line_in("Hall", "Board", "m2", "12", "3/20"),
+      json_line_in("Kitchen", "Board", "m2", "10", "1/10"),
+      json_line_in("Hall", "Board", "m2", "12", "3/20"),
     ]
     expect ann.post("/jobs", job_body("House", lines)).int_at("id") == 1
     expect bought(ann) == "1 B-10 for 85.00"

@@ -3,7 +3,7 @@ import sql
 import server/scenarios
 import server/test_db
 import ./main
-import ./scenes { admin, import_sample_catalog, job_body, line, line_in, skus, test_keys }
+import ./scenes { admin, import_sample_catalog, job_body, json_line, json_line_in, skus, test_keys }
 
 with scenarios
 with Keys, keys.KeyChecks = test_keys()
@@ -14,7 +14,8 @@ test "a job that was saved before there were rooms opens, and buys the same pack
     insert into takeoff_line values (1, 0, 'Board', 'm2', 42.5, '7/50')
     """
   test_db.run(main.main, Migrations.steps[..8], inserts: [old_job], () => {
-    expect admin().get("/jobs/1").json_at("takeoff") == "[{line("Board", "m2", "42.5000", "7/50")}]"
+    expect admin().get("/jobs/1").json_at("takeoff")
+      == "[{json_line("Board", "m2", "42.5000", "7/50")}]"
     import_sample_catalog()
     list = admin().get("/jobs/1/shopping-list")
     expect [0, 1].map(at => list.int_at("materials.0.purchases.{at}.packs")) == [1, 7]
@@ -41,8 +42,8 @@ test "a stored catalog and job ignore extra spaces, though the job then has a re
     """
   with_old_oak(takeoff, () => {
     lines = [
-      line_in("Bed 1", "Oak board", "m2", "4.0000", "0/1"),
-      line_in("Bed  1", "Oak  board", "m2", "6.0000", "0/1"),
+      json_line_in("Bed 1", "Oak board", "m2", "4.0000", "0/1"),
+      json_line_in("Bed  1", "Oak  board", "m2", "6.0000", "0/1"),
     ]
     expect admin().get("/jobs/1").json_at("takeoff") == "[{lines.join(",")}]"
     list = admin().get("/jobs/1/shopping-list")

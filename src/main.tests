@@ -3,8 +3,8 @@ import server/scenarios { anonymous }
 import server/test_db
 import server/two_worlds
 import ./scenes {
-  add_account, add_estimator, admin, import_sample_catalog, job_body, line, line_in, test_keys,
-  with_server, with_token,
+  add_account, add_estimator, admin, import_sample_catalog, job_body, json_line, json_line_in,
+  test_keys, with_server, with_token,
 }
 
 with scenarios
@@ -48,7 +48,7 @@ fn set_up_estimator(name: Str) -> Customer {
   import_sample_catalog()
   estimator = add_estimator(name)
   for room in ["loft", "shed"] {
-    body = job_body("{name}'s {room}", [line_in("{name}'s stairs", "Trim", "m", "18", "1/10")])
+    body = job_body("{name}'s {room}", [json_line_in("{name}'s stairs", "Trim", "m", "18", "1/10")])
     _ = estimator.put("/jobs/{estimator.post("/jobs", body).int_at("id")}", body)
   }
 
@@ -81,7 +81,7 @@ test "each route keeps estimators apart" {
 }
 
 fn loft() -> Text {
-  job_body("Loft", [line_in("Eaves", "Trim", "m", "18", "1/10")])
+  job_body("Loft", [json_line_in("Eaves", "Trim", "m", "18", "1/10")])
 }
 
 test "neither another estimator nor staff can tell what's in a job" {
@@ -92,7 +92,8 @@ test "neither another estimator nor staff can tell what's in a job" {
     _ = bo.post("/jobs", loft())
 
     // Only the first has a shopping list, so a refusal would tell them apart too.
-    vault = job_body("Vault", [line("Gold", "m2", "7", "0"), line("Board", "m2", "5", "1/3")])
+    vault =
+      job_body("Vault", [json_line("Gold", "m2", "7", "0"), json_line("Board", "m2", "5", "1/3")])
     _ = worlds.secretly_either(
       owner: ann,
       outsiders: [bo, admin(), anonymous()],

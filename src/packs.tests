@@ -1,25 +1,22 @@
 import random
-import ./measure { Amount, Money, PackSize, Price }
-
-fn trim(sku: Str, pack_size: PackSize, price: Price) -> Product {
-  Product { sku, name: sku, material: "Trim", unit: :m, pack_size, price }
-}
+import ./measure { Amount, Money }
+import ./samples { offer }
 
 fn shown(purchases: [Purchase]) -> Text {
   purchases.map(purchase => "{purchase.packs} {purchase.product.sku}").join(", ")
 }
 
 test "an exact fit buys no more, and the least bit over buys another pack" {
-  catalog = [trim("short", 2.4, 6)]
+  catalog = [offer("short", "Trim", :m, 2.4, 6)]
   expect shown(choose(catalog, "Trim", :m, 7.2)) == "3 short"
   expect shown(choose(catalog, "Trim", :m, 7.2001)) == "4 short"
 }
 
 test "a cheaper product of another unit or material is passed over" {
   catalog = [
-    Product { ..trim("sheet", 3, 1), unit: :m2 },
-    Product { ..trim("pipe", 3, 1), material: "Pipe" },
-    trim("long", 3, 9),
+    offer("sheet", "Trim", :m2, 3, 1),
+    offer("pipe", "Pipe", :m, 3, 1),
+    offer("long", "Trim", :m, 3, 9),
   ]
   expect shown(choose(catalog, "TRIM", :m, 6)) == "2 long"
   expect choose(catalog, "Trim", :piece, 6) fails :no_product
@@ -29,13 +26,17 @@ test "a cheaper product of another unit or material is passed over" {
 test "nothing is bought when nothing is needed" { expect choose([], "Trim", :m, 0).is_empty() }
 
 test "counts are topped up or cut down to fit" {
-  offers = [trim("long", 3, 6), trim("short", 1, 3)]
+  offers = [offer("long", "Trim", :m, 3, 6), offer("short", "Trim", :m, 1, 3)]
   expect shown(fit(offers, [0, 1], 7)) == "2 long, 1 short"
   expect shown(fit(offers, [5, 5], 7)) == "1 long, 4 short"
 }
 
 test "the cheapest mix needn't have the pack with the best price per meter" {
-  catalog = [trim("long", 5, 10), trim("medium", 3, 6.30), trim("short", 1, 4)]
+  catalog = [
+    offer("long", "Trim", :m, 5, 10),
+    offer("medium", "Trim", :m, 3, 6.30),
+    offer("short", "Trim", :m, 1, 4),
+  ]
   expect shown(choose(catalog, "Trim", :m, 6)) == "2 medium"
   expect shown(choose(catalog, "Trim", :m, 8)) == "1 long, 1 medium"
   expect shown(choose(catalog, "Trim", :m, 4.5)) == "1 long"
@@ -44,11 +45,12 @@ test "the cheapest mix needn't have the pack with the best price per meter" {
 }
 
 test "the extremes of size and price" {
-  (speck, hill) = (trim("speck", 0.0001, 10_000_000), trim("hill", 99_999_999.9999, 10_000_000))
+  speck = offer("speck", "Trim", :m, 0.0001, 10_000_000)
+  hill = offer("hill", "Trim", :m, 99_999_999.9999, 10_000_000)
   expect shown(choose([speck], "Trim", :m, 100_000_000)) == "1000000000000 speck"
   expect shown(choose([speck, hill], "Trim", :m, 100_000_000)) == "2 hill"
   expect shown(choose([speck, hill], "Trim", :m, 100_000_000_000)) == "1001 hill"
-  expect shown(choose([hill, trim("free", 2, 0)], "Trim", :m, 5)) == "3 free"
+  expect shown(choose([hill, offer("free", "Trim", :m, 2, 0)], "Trim", :m, 5)) == "3 free"
 }
 
 // The lowest price in cents for each amount up to `needed`, by trying every pack as the last one.
@@ -64,7 +66,7 @@ fn plain_lowest_price(catalog: [Product], needed: Int) -> Int {
 }
 
 fn small_trim(at: Int, size: Int, cents: Int) -> Product {
-  trim("{at}", Amount.units(size), Money.units(cents))
+  offer("{at}", "Trim", :m, Amount.units(size), Money.units(cents))
 }
 
 fn expect_cheapest(catalog: [Product], needed: Int) {

@@ -1,15 +1,7 @@
 import random
-import ./measure { PackSize, Price, Quantity }
+import ./measure { Quantity }
 import ./model
-import ./waste { Waste }
-
-fn offer(sku: Str, material: Str, unit: Unit, pack_size: PackSize, price: Price) -> Product {
-  Product { sku, name: sku, material, unit, pack_size, price }
-}
-
-fn line(material: Str, unit: Unit, quantity: Quantity) -> Line {
-  Line { material, unit, quantity, waste: Waste.read("0") else panic("0 is a waste factor") }
-}
+import ./samples { line, offer, panels }
 
 test "no mix of real sheets is cheaper, for a cupboard or for 500 square meters" {
   sheets = [
@@ -103,37 +95,15 @@ test "the space between a name's words never changes what's bought, or what a ro
 }
 
 test "sheets that are sold by the square meter, and by the pallet at 5% off, are planned" {
-  var sheets = List<Product>()
-  for width in [60, 90, 120, 122] {
-    for length in [180, 240, 244, 270, 305] {
-      size = width * length
-      cents = (size * 45 + 50) / 100
-      sheets.push(offer("S{sheets.size}", "Board", :m2, Amount.units(size), Money.units(cents)))
-      sheets.push(
-        offer("P{sheets.size}", "Board", :m2, Amount.units(size * 100), Money.units(cents * 95))
-      )
-    }
-  }
+  sizes =
+    [60, 90, 120, 122].flat_map(width => [180, 240, 244, 270, 305].map(length => width * length))
 
   // The total is from a plain search, which is too slow to run here.
-  expect for_takeoff([line("Board", :m2, 1_407.33)], sheets).total == 60_166.35
-}
-
-// Each size of Panel is sold at one price per square meter, and by the pallet of 100 at 5% off.
-fn panels(sizes: [Int], cents_per_m2: Int) -> List<Product> {
-  var products = List<Product>()
-  for at, size in sizes {
-    cents = (size * cents_per_m2 + 5_000) / 10_000
-    products.push(offer("S{at}", "Panel", :m2, Amount.units(size), Money.units(cents)))
-    products.push(offer("P{at}", "Panel", :m2, Amount.units(size * 100), Money.units(cents * 95)))
-  }
-
-  products
+  expect for_takeoff([line("Panel", :m2, 1_407.33)], panels(sizes, 4_500)).total == 60_166.35
 }
 
 fn cost_with_a_tenth_more(quantity: Quantity, products: [Product]) -> Cost {
-  waste = Waste.read("1/10") else panic("that's a fraction")
-  for_takeoff([Line { material: "Panel", unit: :m2, quantity, waste }], products).total
+  for_takeoff([line("Panel", :m2, quantity, "1/10")], products).total
 }
 
 test "an ordinary job is planned from nine sizes of sheet and their pallets" {

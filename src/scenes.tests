@@ -102,14 +102,14 @@ pub fn skus(reply: Reply, list: Str) -> Text {
 }
 
 // A takeoff's line, as JSON.
-pub fn line(material: Str, unit: Str, quantity: Str, waste: Str) -> Text {
+pub fn json_line(material: Str, unit: Str, quantity: Str, waste: Str) -> Text {
   """
     \{"material":{json.quote(material)},"unit":"{unit}","quantity":{quantity},"waste":"{waste}"}
     """
 }
 
-pub fn line_in(room: Str, material: Str, unit: Str, quantity: Str, waste: Str) -> Text {
-  "\{\"room\":{json.quote(room)},{line(material, unit, quantity, waste)[1..]}"
+pub fn json_line_in(room: Str, material: Str, unit: Str, quantity: Str, waste: Str) -> Text {
+  "\{\"room\":{json.quote(room)},{json_line(material, unit, quantity, waste)[1..]}"
 }
 
 pub fn job_body(name: Str, takeoff: [Text]) -> Text {

@@ -5,7 +5,7 @@ import ./measure { Money }
 import ./model
 import ./scenes {
   add_estimator, admin, foreign_names, import_catalog, import_foreign_catalog, import_oak_boards,
-  import_sample_catalog, job_body, line, line_in, test_keys, with_server,
+  import_sample_catalog, job_body, json_line, json_line_in, test_keys, with_server,
 }
 
 with scenarios
@@ -18,9 +18,9 @@ fn add_job(estimator: TestClient, lines: [Text]) -> Text {
 
 fn loft() -> List<Text> {
   [
-    line("board", "m2", "42.5", "7/50"),
-    line("Trim", "m", "12", "1/10"),
-    line("Screws", "piece", "1000", "1/3"),
+    json_line("board", "m2", "42.5", "7/50"),
+    json_line("Trim", "m", "12", "1/10"),
+    json_line("Screws", "piece", "1000", "1/3"),
   ]
 }
 
@@ -50,11 +50,11 @@ test "a takeoff becomes the cheapest packs that cover it" {
 
 fn house() -> List<Text> {
   [
-    line_in("Kitchen", "Board", "m2", "10.0000", "1/10"),
-    line_in("Hall", "Trim", "m", "6.0000", "0/1"),
-    line_in("Hall", "board", "m2", "12.0000", "3/20"),
-    line_in("kitchen", "Trim", "m", "4.0000", "1/5"),
-    line("Screws", "piece", "150.0000", "0/1"),
+    json_line_in("Kitchen", "Board", "m2", "10.0000", "1/10"),
+    json_line_in("Hall", "Trim", "m", "6.0000", "0/1"),
+    json_line_in("Hall", "board", "m2", "12.0000", "3/20"),
+    json_line_in("kitchen", "Trim", "m", "4.0000", "1/5"),
+    json_line("Screws", "piece", "150.0000", "0/1"),
   ]
 }
 
@@ -110,10 +110,10 @@ test "rooms are added up in order of first appearance, and spelled as they first
 
     // The first entry has the last room, and the second spelling of another.
     lines = [
-      line("Screws", "piece", "100", "0"),
-      line_in("hall", "Trim", "m", "2.4", "0"),
-      line_in("Loft", "Screws", "piece", "100", "0"),
-      line_in("HALL", "Screws", "piece", "100", "0"),
+      json_line("Screws", "piece", "100", "0"),
+      json_line_in("hall", "Trim", "m", "2.4", "0"),
+      json_line_in("Loft", "Screws", "piece", "100", "0"),
+      json_line_in("HALL", "Screws", "piece", "100", "0"),
     ]
     expect ann.get(add_job(ann, lines)).json_at("rooms")
       == `[{"room":null,"cost":4.00},{"room":"hall","cost":10.00},{"room":"Loft","cost":4.00}]`
@@ -122,9 +122,9 @@ test "rooms are added up in order of first appearance, and spelled as they first
 
 fn with_glue(quantity: Str) -> List<Text> {
   [
-    line_in("Hall", "Glue", "piece", "0", "0"),
-    line_in("Hall", "Board", "m2", "1", "0"),
-    line_in("Loft", "Glue", "piece", quantity, "0"),
+    json_line_in("Hall", "Glue", "piece", "0", "0"),
+    json_line_in("Hall", "Board", "m2", "1", "0"),
+    json_line_in("Loft", "Glue", "piece", quantity, "0"),
   ]
 }
 
@@ -148,7 +148,7 @@ test "three thirds make a whole, and the first room gets the odd cent" {
   with_server(() => {
     import_sample_catalog()
     ann = add_estimator("ann")
-    lines = ["A", "B", "C"].map(room => line_in(room, "Screws", "piece", "25", "1/3"))
+    lines = ["A", "B", "C"].map(room => json_line_in(room, "Screws", "piece", "25", "1/3"))
     list = ann.get(add_job(ann, lines))
     expect summary(list, 0) == "1 S-100, needed 100.0000, covered 100.0000, cost 4.00"
     expect line_costs(list, 0) == "1.34 1.33 1.33"
@@ -161,13 +161,14 @@ test "wastes over large primes add up exactly" {
     ann = add_estimator("ann")
     primes = [999_999_937, 999_999_929, 999_999_893, 999_999_883, 999_999_797]
     wastes = primes.map(d => "1/{d}") + primes.map(d => "{d - 1}/{d}")
-    var lines = List.filled_by(10, at => line_in("Room {at}", "Screws", "piece", "1", wastes[at]))
-    lines.push(line_in("Room 10", "Screws", "piece", "85", "0"))
+    var lines =
+      List.filled_by(10, at => json_line_in("Room {at}", "Screws", "piece", "1", wastes[at]))
+    lines.push(json_line_in("Room 10", "Screws", "piece", "85", "0"))
     list = ann.get(add_job(ann, lines))
     expect summary(list, 0) == "1 S-100, needed 100.0000, covered 100.0000, cost 4.00"
     expect line_costs(list, 0) == "{"0.04 ".repeat(5)}{"0.08 ".repeat(5)}3.40"
 
-    lines[0] = line_in("Room 0", "Screws", "piece", "1", "2/999999937")
+    lines[0] = json_line_in("Room 0", "Screws", "piece", "1", "2/999999937")
     expect summary(ann.get(add_job(ann, lines)), 0)
       == "2 S-100, needed 101.0000, covered 200.0000, cost 8.00"
   })
@@ -183,7 +184,7 @@ test "a saved job costs what a plain search says, from an imported catalog at re
       )
       expect import_catalog(rows.map(row => row[..])).status() == 200
       lines = example.takeoff.map(
-        row => line(row.material, row.unit.name, "{row.quantity}", "{row.waste}")
+        row => json_line(row.material, row.unit.name, "{row.quantity}", "{row.waste}")
       )
       list = ann.get(add_job(ann, lines))
       for at, cents in example.cents {
@@ -196,7 +197,7 @@ test "a saved job costs what a plain search says, from an imported catalog at re
 test "a tie in price gets the same mix whatever the order of the file's rows" {
   with_server(() => {
     ann = add_estimator("ann")
-    path = add_job(ann, [line("Trim", "m", "6", "0")])
+    path = add_job(ann, [json_line("Trim", "m", "6", "0")])
     rows: List<Str> = [
       "A,a,Trim,m,2.4,6", "B,b,Trim,m,2.4,6", "C,c,Trim,m,3.6,9", "D,d,Trim,m,3.6,9",
     ]
@@ -211,8 +212,8 @@ test "a list is refused, and never short, if a material isn't sold in its unit" 
   with_server(() => {
     import_sample_catalog()
     ann = add_estimator("ann")
-    for missing in [line("Trim", "m2", "1", "0"), line("Glue", "piece", "1", "0")] {
-      path = add_job(ann, [line("Trim", "m", "1", "0"), missing])
+    for missing in [json_line("Trim", "m2", "1", "0"), json_line("Glue", "piece", "1", "0")] {
+      path = add_job(ann, [json_line("Trim", "m", "1", "0"), missing])
       reply = ann.get(path)
       expect reply.status() == 422 and reply.text_at("code") == "no_product"
       expect reply.text_at("field") == "takeoff[1]"
@@ -226,13 +227,14 @@ test "a material beyond ASCII is bought whatever its case, spaces and way of typ
     import_foreign_catalog()
     ann = add_estimator("ann")
     for (typed, sku) in foreign_names {
-      path = add_job(ann, [line(typed, "m", "1", "0")])
+      path = add_job(ann, [json_line(typed, "m", "1", "0")])
       expect summary(ann.get(path), 0).starts_with("1 {sku}, needed")
       expect csv.rows(ann.get("{path}.csv").body, ',')[1][..2] == [typed, sku]
     }
 
     for other in ["Ètai", "石膏ホート"] {
-      expect ann.get(add_job(ann, [line(other, "m", "1", "0")])).text_at("code") == "no_product"
+      expect ann.get(add_job(ann, [json_line(other, "m", "1", "0")])).text_at("code")
+        == "no_product"
     }
   })
 }
@@ -240,7 +242,7 @@ test "a material beyond ASCII is bought whatever its case, spaces and way of typ
 test "a stray space in a material's name doesn't hide the cheaper pack" {
   with_server(() => {
     ann = add_estimator("ann")
-    path = add_job(ann, [line("Oak board", "m2", "10", "0")])
+    path = add_job(ann, [json_line("Oak board", "m2", "10", "0")])
     for gap in ["  ", "\t", "\u{a0}"] {
       import_oak_boards(gap)
       expect summary(ann.get(path), 0) == "1 O-10, needed 10.0000, covered 10.0000, cost 50.00"
@@ -252,8 +254,9 @@ test "a total that's too large is refused" {
   with_server(() => {
     _ = import_catalog(["A,a,Gold,m,0.0001,10000000", "B,b,Gold,m2,0.0001,10000000"])
     ann = add_estimator("ann")
-    one_line = add_job(ann, [line("Gold", "m", "100000000", "0")])
-    two_lines = add_job(ann, [line("Gold", "m", "60", "0"), line("Gold", "m2", "60", "0")])
+    one_line = add_job(ann, [json_line("Gold", "m", "100000000", "0")])
+    two_lines =
+      add_job(ann, [json_line("Gold", "m", "60", "0"), json_line("Gold", "m2", "60", "0")])
     expect ann.get(one_line).text_at("code") == "too_costly"
     expect ann.get(two_lines).text_at("code") == "too_costly"
     expect ann.get(two_lines).text_at("field") == "takeoff[1]"
@@ -264,7 +267,7 @@ test "a list that's made during an import has one catalog's prices, and later on
   with_server(() => {
     before = import_catalog(["A,a,Trim,m,1,1"]).text_at("version")
     ann = add_estimator("ann")
-    path = add_job(ann, [line("Trim", "m", "10", "0")])
+    path = add_job(ann, [json_line("Trim", "m", "10", "0")])
     (_, list) = simulate(
       only: [],
       () => tasks.all(() => import_catalog(["B,b,Trim,m,1,2"]), () => ann.get(path)),
@@ -299,7 +302,7 @@ test "a spreadsheet can't run a supplier's text as a formula, or drop a SKU's ze
   with_server(() => {
     _ = import_catalog(["007,=1+1,Trim,m,1,1"])
     ann = add_estimator("ann")
-    reply = ann.get("{add_job(ann, [line("Trim", "m", "1", "0")])}.csv")
+    reply = ann.get("{add_job(ann, [json_line("Trim", "m", "1", "0")])}.csv")
     expect csv.rows(reply.body, ',')[1][..3] == ["Trim", "'007", "'=1+1"]
   })
 }
@@ -348,8 +351,8 @@ test "a spreadsheet can't run a room or a material as a formula, or change it as
     _ = import_catalog(["A,a,=1+1,m,1,1", "B,b,007,m,1,1"])
     ann = add_estimator("ann")
     lines = [
-      line_in("1.10", "=1+1", "m", "0.25", "999999936/999999937"),
-      line_in(`@A1, "top"`, "007", "m", "100", "0"),
+      json_line_in("1.10", "=1+1", "m", "0.25", "999999936/999999937"),
+      json_line_in(`@A1, "top"`, "007", "m", "100", "0"),
     ]
     expect csv.rows(ann.get(rooms_csv(add_job(ann, lines))).body, ',')[1..] == [
       ["'1.10", "'=1+1", "m", "0.25", "'999999936/999999937", "1.00"],
@@ -363,7 +366,7 @@ fn sku_cells(skus: [Text]) -> List<Text> {
   rows = List.filled_by(skus.size, at => "{skus[at]},Pack,Stock {at},m,1,1")
   expect import_catalog(rows.map(row => row[..])).status() == 200
   ann = add_estimator("ann")
-  path = add_job(ann, List.filled_by(skus.size, at => line("Stock {at}", "m", "1", "0")))
+  path = add_job(ann, List.filled_by(skus.size, at => json_line("Stock {at}", "m", "1", "0")))
   csv.rows(ann.get("{path}.csv").body, ',')[1..].map(row => copy row[1])
 }
 
