@@ -2,20 +2,19 @@
 """Times fetches of the largest catalog during a run of corrections. It needs an idle machine:
 
     stet build && PROGRAM=tmp/main PORT=8080 PYTHONPATH=test kit/bin/with-database slow/fetches.py"""
-import gzip, itertools, json, random, re, time
+import gzip, itertools, random, re, time
 from concurrent.futures import ThreadPoolExecutor
-from service import FIRST, SECOND, call, import_catalog, read_json, two_servers
+from service import FIRST, SECOND, call, correct, import_catalog, read_json, two_servers
 
 PRODUCTS, SECONDS = 200_000, 20
 rng = random.Random(1)
 numbers, answered = itertools.count(), []
 
 
-def correct(url):
+def correct_next(url):
     """Each correction takes another of the first products from 1.00 to 2.00."""
     sku = f"P{next(numbers):06}"
-    body = json.dumps({"sku": sku, "price": 2}).encode()
-    read_json(call("PATCH", f"{url}/products", body, {"content-type": "application/json"}))
+    read_json(correct(url, sku, 2))
     answered.append(sku)
 
 
@@ -28,10 +27,10 @@ def fetch():
 
 
 def check_run(corrections_per_second):
-    correct(FIRST)
+    correct_next(FIRST)
     first, _, _ = fetch()
     moments = [(at / 10, fetch, ()) for at in range(10 * SECONDS)] + [
-        (at / corrections_per_second, correct, ([FIRST, SECOND][at % 2],))
+        (at / corrections_per_second, correct_next, ([FIRST, SECOND][at % 2],))
         for at in range(corrections_per_second * SECONDS)]
     began, calls = time.monotonic(), []
     with ThreadPoolExecutor(len(moments)) as pool:

@@ -1,13 +1,53 @@
 import keys
 import tasks
-import server/scenarios { Reply, TestClient, wait }
+import server/scenarios { Reply, TestClient, anonymous, wait }
 import ./scenes {
-  admin, import_sample_catalog, job_body, json_line, stored_rows, test_keys, with_server,
-  with_token,
+  add_estimator, admin, import_sample_catalog, job_body, json_line, stored_rows, test_keys,
+  with_server, with_token,
 }
 
 with scenarios
 with Keys, keys.KeyChecks = test_keys()
+
+test "only staff hand out tokens, and a new token ends the last one" {
+  with_server(() => {
+    ann = add_estimator("ann")
+    expect ann.get("/products").body == `{"items":[]}`
+    expect anonymous().get("/products").status() == 401
+    expect ann.post("/accounts", `{"name":"bo","role":"staff"}`).status() == 403
+    expect ann.post("/accounts/2/token", "").status() == 403
+    expect admin().post("/accounts/2/token", "").status() == 201
+    expect ann.get("/products").status() == 401
+  })
+}
+
+test "staff can't make themselves a token for the admin's account" {
+  with_server(() => {
+    (_, sam) = scenes.add_account("sam", "staff")
+    reply = sam.post("/accounts/1/token", "")
+    expect reply.status() == 409 and reply.text_at("code") == "admin_account"
+  })
+}
+
+test "whoever asks for whose token, an account always has just one that works" {
+  with_server(() => {
+    accounts = [
+      (1, admin()),
+      scenes.add_account("sam", "staff"),
+      scenes.add_account("ann", "estimator"),
+    ]
+    (_, asker) = accounts[each(0..3)]
+    (id, holder) = accounts[each(0..3)]
+    reply = asker.post("/accounts/{id}/token", "")
+    is_replaced = reply.status() == 201
+    expect holder.get("/jobs").status() == if is_replaced { 401 } else { 200 }
+    if is_replaced {
+      expect with_token("new", reply.text_at("token")).get("/jobs").status() == 200
+    }
+  })
+}
+
+// ## A token that's replaced during a write
 
 // Each way to change something. Sam's account is 2, Ann's is 3, and Sam has job 1.
 table Write   | method: Str | path: Str           | body: Str {

@@ -1,48 +1,15 @@
+// Tests that no route lets one caller see or change another's jobs.
 import server/access_test { Customer }
 import server/scenarios { anonymous }
 import server/test_db
 import server/two_worlds
 import ./scenes {
-  add_account, add_estimator, admin, import_sample_catalog, job_body, json_line, json_line_in,
-  test_keys, with_server, with_token,
+  add_estimator, admin, import_sample_catalog, job_body, json_line, json_line_in, test_keys,
+  with_server,
 }
 
 with scenarios
 with Keys, KeyChecks = test_keys()
-
-test "only staff hand out tokens, and a new token ends the last one" {
-  with_server(() => {
-    ann = add_estimator("ann")
-    expect ann.get("/products").body == `{"items":[]}`
-    expect anonymous().get("/products").status() == 401
-    expect ann.post("/accounts", `{"name":"bo","role":"staff"}`).status() == 403
-    expect ann.post("/accounts/2/token", "").status() == 403
-    expect admin().post("/accounts/2/token", "").status() == 201
-    expect ann.get("/products").status() == 401
-  })
-}
-
-test "staff can't make themselves a token for the admin's account" {
-  with_server(() => {
-    (_, sam) = add_account("sam", "staff")
-    reply = sam.post("/accounts/1/token", "")
-    expect reply.status() == 409 and reply.text_at("code") == "admin_account"
-  })
-}
-
-test "whoever asks for whose token, an account always has just one that works" {
-  with_server(() => {
-    accounts = [(1, admin()), add_account("sam", "staff"), add_account("ann", "estimator")]
-    (_, asker) = accounts[each(0..3)]
-    (id, holder) = accounts[each(0..3)]
-    reply = asker.post("/accounts/{id}/token", "")
-    is_replaced = reply.status() == 201
-    expect holder.get("/jobs").status() == if is_replaced { 401 } else { 200 }
-    if is_replaced {
-      expect with_token("new", reply.text_at("token")).get("/jobs").status() == 200
-    }
-  })
-}
 
 fn set_up_estimator(name: Str) -> Customer {
   import_sample_catalog()

@@ -1,9 +1,9 @@
 #!/usr/bin/env python3
 """Corrects prices in the largest catalog, through two copies of the server on one database."""
-import itertools, json, random, time
+import itertools, random, time
 from concurrent.futures import ThreadPoolExecutor
 from fractions import Fraction
-from service import FIRST, SECOND, call, import_catalog, read_json, two_servers
+from service import FIRST, SECOND, call, correct, import_catalog, read_json, two_servers
 
 LONGEST_SKU = "\U00020000" * 200
 SKUS = [f"P{number}" for number in range(199_999)] + [LONGEST_SKU]
@@ -11,10 +11,8 @@ ROWS = [f"{sku},Pack,Stock,m,2.4,1" for sku in SKUS]
 rng = random.Random(1)
 
 
-def correct(url, sku, cents):
-    body = json.dumps({"sku": sku, "price": cents / 100}).encode()
-    reply = call("PATCH", f"{url}/products", body, {"content-type": "application/json"})
-    assert read_json(reply) == product(sku, cents)
+def check_correction(url, sku, cents):
+    assert read_json(correct(url, sku, cents / 100)) == product(sku, cents)
 
 
 def product(sku, cents):
@@ -35,7 +33,7 @@ def check_crowd():
     check_catalog({})  # Each server now has a copy, which the corrections have to end.
     corrected = {sku: rng.randint(0, 1_000_000_000) for sku in rng.sample(SKUS, 100) + [LONGEST_SKU]}
     with ThreadPoolExecutor(20) as pool:
-        list(pool.map(correct, itertools.cycle([FIRST, SECOND]), corrected, corrected.values()))
+        list(pool.map(check_correction, itertools.cycle([FIRST, SECOND]), corrected, corrected.values()))
     check_catalog(corrected)
 
 
@@ -45,7 +43,7 @@ def check_during_import():
         imported = pool.submit(import_catalog, FIRST, ROWS)
         for cents in itertools.count(200):
             is_last = imported.done()
-            correct(SECOND, "P0", cents)
+            check_correction(SECOND, "P0", cents)
             if is_last:
                 break
             time.sleep(0.1)

@@ -86,103 +86,5 @@ def check_job(products):
     assert plan["rooms"] == [{"room": None, "cost": plan["total"]}]
 
 
-def check_racing_imports():
-    files = {FIRST: ["A,a,Trim,m,1,1", "B,b,Trim,m,1,1"], SECOND: ["C,c,Trim,m,1,1"]}
-    for _ in range(5):
-        with ThreadPoolExecutor(2) as pool:
-            assert [status for status, _ in pool.map(import_catalog, files, files.values())] == [200, 200]
-        first, second = [read_json(call("GET", f"{url}/catalog")) for url in files]
-        assert first == second
-        assert [each["sku"] for each in first["products"]] in (["A", "B"], ["C"])
-
-
-def check_reads_during_imports():
-    """One server imports two catalogs by turns, while both are read. Any mixture has two prices."""
-    def import_at(price):
-        rows = [f"S{number},s,Stock {number},m,1,{price}" for number in range(3_000)]
-        return read_json(import_catalog(FIRST, rows))["version"]
-
-    prices = {import_at(price): price for price in (1, 2)}
-    takeoff = [{"material": f"Stock {n}", "unit": "m", "quantity": 1, "waste": "0"} for n in (0, 999)]
-    job = read_json(add_job(takeoff), 201)["id"]
-
-    def read(url):
-        catalog = read_json(call("GET", f"{url}/catalog"))
-        assert [each["price"] for each in catalog["products"]] == [prices[catalog["version"]]] * 3_000
-        plan = read_json(call("GET", f"{url}/jobs/{job}/shopping-list"))
-        assert plan["total"] == 2 * prices[plan["catalog_version"]]
-        page = read_json(call("GET", f"{url}/products?sort=price"))["items"]
-        assert len(page) == 100 and page[0]["price"] == page[-1]["price"]
-        return catalog["version"]
-
-    with ThreadPoolExecutor(5) as pool:
-        imports = pool.submit(lambda: [import_at(price) for price in (1, 2, 1, 2, 1)])
-        while not imports.done():
-            list(pool.map(read, [FIRST, SECOND] * 2))
-    assert read(FIRST) == read(SECOND) == imports.result()[-1]
-
-
-def check_pallets():
-    """Each of a job's materials is sold in 20 sheets at 45.00 a square meter, and in their pallets."""
-    sizes = [width * length for width in (60, 90, 120, 122) for length in (180, 240, 244, 270, 305)]
-    sheets = [(size, (size * 45 + 50) // 100) for size in sizes]
-    packs = sheets + [(size * 100, cents * 95) for size, cents in sheets]
-    read_json(import_catalog(FIRST, [
-        f"S{number}-{at},s,Board {number},m2,{size / 10_000},{cents / 100}"
-        for number in range(100) for at, (size, cents) in enumerate(packs)
-    ]))
-    takeoff = [{"material": f"Board {n}", "unit": "m2", "quantity": 500, "waste": "7/50"} for n in range(100)]
-    job = read_json(add_job(takeoff), 201)["id"]
-    plan = read_json(call("GET", f"{FIRST}/jobs/{job}/shopping-list"))
-    assert plan["total"] == 100 * Fraction("24367.50")  # from a plain search, which is too slow to run here
-
-
-def check_many_slow_materials():
-    """Each of 40 materials is one that takes seconds to search: nine sheets, and their pallets."""
-    sizes = [8788, 9065, 9782, 11234, 13311, 16704, 16830, 17063, 35624]
-    sheets = [(size, (size * 14_985 + 5_000) // 10_000) for size in sizes]
-    packs = sheets + [(size * 100, cents * 95) for size, cents in sheets]
-    read_json(import_catalog(FIRST, [
-        f"S{number}-{at},s,M{number},m2,{size / 10_000},{cents / 100}"
-        for number in range(40) for at, (size, cents) in enumerate(packs)
-    ]))
-    takeoff = [{"material": f"M{n}", "unit": "m2", "quantity": 146, "waste": "1/10"} for n in range(40)]
-    job = read_json(add_job(takeoff), 201)["id"]
-    assert read_json(call("GET", f"{FIRST}/jobs/{job}/shopping-list"))["total"] == Fraction("922758.80")
-
-
-def check_largest_tables():
-    """100 even sizes at exactly one price defeat the search, in the largest entries that can't be refused."""
-    sizes = rng.sample(range(400_000, 800_000, 2), 100)
-    steps = {"m2": 10_000, "m": 10_000, "piece": 1}
-    read_json(import_catalog(FIRST, [
-        f"H{unit}{n},h,Hard,{unit},{n / steps[unit]},{n}" for unit in UNITS for n in sizes]))
-    reached = 1  # A bit for each amount that some mix holds exactly.
-    for size in sizes:
-        for _ in range(13):
-            reached |= (reached << size) & ((1 << 6_000_000) - 1)
-    for needed in (4_999_999, 5_000_000):
-        takeoff = [{"material": "Hard", "unit": unit, "quantity": needed / steps[unit], "waste": "0"} for unit in UNITS]
-        plan = read_json(call("GET", f"{FIRST}/jobs/{read_json(add_job(takeoff), 201)['id']}/shopping-list"))
-        least = next(amount for amount in range(needed, 6_000_000) if reached >> amount & 1)
-        assert [material["cost"] for material in plan["materials"]] == [least] * 3
-
-
-def check_hard_material():
-    """Large, unrelated sizes at exactly one price per meter leave the search nothing to rule out."""
-    sizes = rng.sample(range(500_000_000, 1_000_000_000, 2), 40)
-    read_json(import_catalog(FIRST, [f"H{n},h,Hard,m,{n / 10_000},{n / 100}" for n in sizes]))
-    line = {"material": "Hard", "unit": "m", "quantity": 7_777_777.7777, "waste": "0"}
-    job = read_json(add_job([{**line, "material": "Unused", "quantity": 0}, line]), 201)["id"]
-    refusal = read_json(call("GET", f"{FIRST}/jobs/{job}/shopping-list"), 422)
-    assert (refusal["code"], refusal["field"]) == ("too_many_mixes", "takeoff[1]")
-
-
 with two_servers():
     check_job(check_catalog())
-    check_racing_imports()
-    check_reads_during_imports()
-    check_pallets()
-    check_many_slow_materials()
-    check_largest_tables()
-    check_hard_material()

@@ -7,6 +7,7 @@ TOKEN = "the-admin-token-for-this-script"
 PORTS = [int(os.environ["PORT"]), int(os.environ["PORT"]) + 1]
 FIRST, SECOND = [f"http://127.0.0.1:{port}" for port in PORTS]
 UNITS = ["m2", "m", "piece"]
+JSON = {"content-type": "application/json"}
 
 
 def call(method, url, body=None, headers={}):
@@ -44,9 +45,14 @@ def import_catalog(url, rows):
     return call("PUT", f"{url}/catalog", file, {"content-type": "text/csv"})
 
 
+def correct(url, sku, price, headers={}):
+    body = json.dumps({"sku": sku, "price": price}).encode()
+    return call("PATCH", f"{url}/products", body, {**JSON, **headers})
+
+
 def add_job(takeoff):
     body = json.dumps({"name": "Tower", "takeoff": takeoff}).encode()
-    return call("POST", f"{FIRST}/jobs", body, {"content-type": "application/json"})
+    return call("POST", f"{FIRST}/jobs", body, JSON)
 
 
 def wanted(line):

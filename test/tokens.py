@@ -1,10 +1,9 @@
 #!/usr/bin/env python3
 """Replaces a token on one server, while its requests are under way on another."""
-import http.client, itertools, json, time
+import http.client, itertools, time
 from concurrent.futures import ThreadPoolExecutor
-from service import FIRST, PORTS, SECOND, call, import_catalog, read_json, two_servers
+from service import FIRST, JSON, PORTS, SECOND, call, correct, import_catalog, read_json, two_servers
 
-JSON = {"content-type": "application/json"}
 ROWS = [f"P{number},Pack,Stock,m,2.4,1" for number in range(50_000)]
 
 
@@ -50,8 +49,7 @@ def check_stream_of_writes():
     def write(number):
         while True:
             if number % 2:
-                body = {"sku": f"P{number}", "price": next(prices)}
-                status, _ = call("PATCH", f"{SECOND}/products", json.dumps(body).encode(), sam)
+                status, _ = correct(SECOND, f"P{number}", next(prices), sam)
             else:
                 status, _ = call("POST", f"{SECOND}/jobs", b'{"name": "Shed", "takeoff": []}', sam)
             if status not in (200, 201):
