@@ -3,11 +3,24 @@ import tasks
 import server/scenarios { Reply, TestClient, anonymous, wait }
 import ./scenes {
   add_estimator, admin, import_sample_catalog, job_body, json_line, stored_rows, test_keys,
-  with_server, with_token,
+  with_awkward_catalog, with_server, with_token,
 }
 
 with scenarios
 with Keys, keys.KeyChecks = test_keys()
+
+fn adding(name: Str, role: Str) -> Int {
+  admin().post("/accounts", json.object().text("name", name).text("role", role).finish()).status()
+}
+
+test "an account needs a name of up to 100 characters and a known role, and a token needs an account" {
+  with_awkward_catalog(_ => {
+    expect adding("é".repeat(100), "estimator") == 201
+    expect adding("é".repeat(101), "estimator") == 400 and adding("", "estimator") == 400
+    expect adding("bo", "admin") == 400
+    expect admin().post("/accounts/999999/token", "").status() == 404
+  })
+}
 
 test "only staff hand out tokens, and a new token ends the last one" {
   with_server(() => {

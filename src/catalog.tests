@@ -2,7 +2,8 @@ import keys
 import tasks
 import server/scenarios { Reply, anonymous, checkpoint, kill, start }
 import ./scenes {
-  add_estimator, admin, import_catalog, import_sample_catalog, skus, test_keys, with_server,
+  add_estimator, admin, awkward_catalog, import_catalog, import_sample_catalog, skus, test_keys,
+  with_awkward_catalog, with_server,
 }
 
 with scenarios
@@ -35,6 +36,22 @@ test "an import that fails changes nothing" {
       expect import_catalog(["B,Trim,Trim,m,1,1", bad]).status() == 400
       expect listed() == "A"
     }
+  })
+}
+
+fn import_with_columns(count: Size) -> Reply {
+  extra = ",note".repeat(count - 6)
+  file = "sku,name,material,unit,pack_size,price{extra}\nA,Trim,Trim,m,1,1{extra}"
+  admin().put("/catalog", file, :text)
+}
+
+test "a file has to be UTF-8, and can have up to 1,000 columns" {
+  with_awkward_catalog(_ => {
+    latin_1 = awkward_catalog.char_list().map(c => u8(Int(c)))
+    expect admin().call_with_bytes("PUT", "/catalog", latin_1).status() == 400
+    expect import_with_columns(1_001).status() == 400
+    expect listed() == "B-1 B-10 E-1 MAR12"
+    expect import_with_columns(1_000).int_at("products") == 1 and listed() == "A"
   })
 }
 

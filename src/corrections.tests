@@ -3,7 +3,7 @@ import tasks
 import server/scenarios { Reply, TestClient, anonymous, kill, set_peer, start, wait }
 import ./scenes {
   add_account, add_estimator, admin, import_catalog, import_sample_catalog, job_body, json_line_in,
-  search_products, skus, stored_rows, test_keys, with_server, with_token,
+  search_products, skus, stored_rows, test_keys, with_awkward_catalog, with_server, with_token,
 }
 
 with scenarios
@@ -109,6 +109,15 @@ test "only staff correct a price" {
     expect correct("B-10", "1.00", with_token("eve", "never issued")).status() == 401
     expect bought(ann) == "1 B-10 for 85.00" and stored_rows() == before
     expect correct("B-10", "1.00", add_account("sam", "staff").1).status() == 200
+  })
+}
+
+test "a repeat sets the price again, even under its idempotency key" {
+  with_awkward_catalog(_ => {
+    with_key = admin().with_header("idempotency-key", "k")
+    expect correct("B-10", "90.00", with_key).status() == 200
+    expect correct("B-10", "95.00").status() == 200 and price_of("B-10") == "95.00"
+    expect correct("B-10", "90.00", with_key).status() == 200 and price_of("B-10") == "90.00"
   })
 }
 

@@ -1,7 +1,9 @@
 import keys
 import tasks
 import server/scenarios
-import ./scenes { add_estimator, job_body, json_line, json_line_in, test_keys, with_server }
+import ./scenes {
+  add_estimator, job_body, json_line, json_line_in, test_keys, with_awkward_catalog, with_server,
+}
 
 with scenarios
 with Keys, keys.KeyChecks = test_keys()
@@ -26,6 +28,19 @@ test "a job is saved, replaced and deleted, and the next one is left alone" {
     expect ann.get(path).status() == 404
       and ann.put(path, job_body("Loft", [trim()])).status() == 404
     expect ann.get("/jobs/{other.int_at("id")}").body == other.body
+  })
+}
+
+test "jobs are listed in pages, in the order that they were added" {
+  with_awkward_catalog(ann => {
+    for name in ["Loft", "Attic", "Shed"] {
+      expect ann.post("/jobs", job_body(name, [])).status() == 201
+    }
+
+    first = ann.get("/jobs?limit=2")
+    expect first.json_at("items") == `[{"id":1,"name":"Loft"},{"id":2,"name":"Attic"}]`
+    expect ann.get("/jobs?limit=2&after={first.text_at("next")}").body
+      == `{"items":[{"id":3,"name":"Shed"}]}`
   })
 }
 

@@ -47,6 +47,23 @@ pub fn import_sample_catalog(more: [Str] = []) {
   expect import_catalog(rows + more).status() == 200
 }
 
+// It has an accent in a name, a space in a material, and a SKU that reads as a date.
+pub const awkward_catalog: Str = """
+  sku,name,material,unit,pack_size,price
+  B-1,Sheet,Board,m2,2.88,9.50
+  B-10,Bundle,Board,m2,28.8,85.00
+  E-1,Étai,Steel prop,piece,1,12.00
+  MAR12,Marine ply,Ply,m2,2.88,40.00
+  """
+
+// The scene is given Ann, an estimator who has no jobs.
+pub fn with_awkward_catalog(scene: fn(TestClient)) {
+  with_server(() => {
+    expect admin().put("/catalog", awkward_catalog, :text).status() == 200
+    scene(add_estimator("ann"))
+  })
+}
+
 // Names beyond ASCII. The first two differ only in their accents, and so are different materials.
 pub fn import_foreign_catalog() {
   reply = import_catalog([

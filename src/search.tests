@@ -1,8 +1,8 @@
 import keys
 import server/scenarios { Reply }
 import ./scenes {
-  admin, foreign_names, import_foreign_catalog, import_oak_boards, import_sample_catalog,
-  search_products, skus, test_keys, with_server,
+  admin, foreign_names, import_catalog, import_foreign_catalog, import_oak_boards,
+  import_sample_catalog, search_products, skus, test_keys, with_awkward_catalog, with_server,
 }
 
 with scenarios
@@ -54,6 +54,15 @@ test "a material is found whatever space is between its words, and is shown as i
   })
 }
 
+test "other fields are matched exactly, except for the case of A to Z in part of one" {
+  with_awkward_catalog(_ => {
+    expect found(`name contains "SHEET"`) == "B-1" and found(`name starts_with "Étai"`) == "E-1"
+    for filter in [`name = "sheet"`, `name contains "étai"`, `unit = "M2"`] {
+      expect found(filter) == ""
+    }
+  })
+}
+
 test "pages follow the sort order" {
   with_server(() => {
     import_sample_catalog()
@@ -61,6 +70,16 @@ test "pages follow the sort order" {
     expect skus(first, "items") == "B-10 B-1 S-1000"
     second = search_products("", "material,-price", "&limit=3&after={first.text_at("next")}")
     expect skus(second, "items") == "S-100 T-36 T-24"
+  })
+}
+
+test "after an import, a search's next page comes from the new catalog" {
+  with_awkward_catalog(_ => {
+    first = search_products("price >= 0", "sku", "&limit=2")
+    expect skus(first, "items") == "B-1 B-10"
+    expect import_catalog(["A-1,New,Trim,m,1,1.00", "C-1,New,Trim,m,1,1.00"]).status() == 200
+    second = search_products("price >= 0", "sku", "&limit=2&after={first.text_at("next")}")
+    expect skus(second, "items") == "C-1"
   })
 }
 

@@ -5,7 +5,8 @@ import ./measure { Money }
 import ./model
 import ./scenes {
   add_estimator, admin, foreign_names, import_catalog, import_foreign_catalog, import_oak_boards,
-  import_sample_catalog, job_body, json_line, json_line_in, test_keys, with_server,
+  import_sample_catalog, job_body, json_line, json_line_in, test_keys, with_awkward_catalog,
+  with_server,
 }
 
 with scenarios
@@ -250,6 +251,15 @@ test "a stray space in a material's name doesn't hide the cheaper pack" {
   })
 }
 
+test "part of a piece is rounded up after its waste, and a zero-width space isn't a space" {
+  with_awkward_catalog(ann => {
+    list = ann.get(add_job(ann, [json_line("Steel prop", "piece", "2.5", "3/2")]))
+    expect summary(list, 0) == "7 E-1, needed 7.0000, covered 7.0000, cost 84.00"
+    refusal = ann.get(add_job(ann, [json_line("Steel\u{200b}prop", "piece", "2.5", "3/2")]))
+    expect refusal.status() == 422 and refusal.text_at("code") == "no_product"
+  })
+}
+
 test "a total that's too large is refused" {
   with_server(() => {
     _ = import_catalog(["A,a,Gold,m,0.0001,10000000", "B,b,Gold,m2,0.0001,10000000"])
@@ -383,6 +393,17 @@ test "any SKU that reads as a month and a number is marked, even among others" {
         expect sku_cells(["PLY", sku]) == ["PLY", "'{sku}"]
       }
     }
+  })
+}
+
+test "a SKU that reads as a date marks the others that have a digit, but such a room isn't marked" {
+  with_awkward_catalog(ann => {
+    lines = [json_line_in("May 2", "Board", "m2", "28", "0"), json_line("Ply", "m2", "2", "0")]
+    path = add_job(ann, lines)
+    expect csv.rows(ann.get("{path}.csv").body, ',')[1..].map(row => copy row[1])
+      == ["'B-10", "'MAR12"]
+    expect sheet_rows(ann.get(rooms_csv(path)))[1..]
+      == ["May 2,Board,m2,28,'0/1,85.00", ",Ply,m2,2,'0/1,40.00"]
   })
 }
 
