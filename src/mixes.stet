@@ -1,5 +1,5 @@
 // What a mix of packs holds and costs, and what money can buy. These are the terms of the claim
-// that no mix is cheaper, so they know nothing of how the search works.
+// that no mix is cheaper, so they know nothing of how either method works.
 //
 // Sizes are in ten-thousandths of a unit, and prices in cents.
 

@@ -1,10 +1,11 @@
-// Chooses the packs for one material.
+// Chooses the packs for one entry. There are two methods for the cheapest mix, in mix_search.stet
+// and mix_table.stet, and `cheapest_mix` picks between them.
 import json { Json }
-import ./cheapest
+import ./mix_search
 import ./measure { Need, Unit }
 import ./mixes { Pack, can_buy, is_cheapest, mix_price, mix_size, price_alone }
 import ./product { Product, material_key }
-import ./tabled
+import ./mix_table
 
 part proofs/packs
 
@@ -42,16 +43,27 @@ pub spec fn is_sold(catalog: [Product], material: Str, unit: Unit) -> Bool {
   any product in catalog { product.is_for(material, unit) }
 }
 
-// An entry is only refused for too many mixes if it has over 100 products, or needs over 500 m2,
-// 500 m or 5,000,000 pieces. It also has to have several products, whose number times the cents
-// that one of them would cost alone is over 5 million. It's seldom refused even then.
+// An entry within these limits is never refused. They're for the claims alone, so that a slip in
+// either method's own limits can't change what's promised.
+const promised_products = 100
+const promised_area_or_length: Need = 500
+const promised_pieces: Need = 5_000_000
+const promised_steps = 5_000_000  // Each of the last two is this many of its unit's steps.
+
+// Nor is an entry refused before the search has made this many tries.
+const promised_tries = 5_000_000
+
+// An entry is only refused for too many mixes if it's over one of those limits. It also has to have
+// several products, and room for that many tries: one for each product at each price, up to the
+// cents that one of them would cost alone. It's seldom refused even then.
 pub spec fn has_many_mixes(catalog: [Product], material: Str, unit: Unit, needed: Need) -> Bool {
   choices = catalog.count(product => product.is_for(material, unit))
-  is_large = choices > 100 or if unit == :piece { needed > 5_000_000 } else { needed > 500 }
+  is_large = choices > promised_products
+    or if unit == :piece { needed > promised_pieces } else { needed > promised_area_or_length }
   is_large and choices >= 2 and any product in catalog {
     product.is_for(material, unit)
       and choices * (needed.units.ceil_div(product.pack_size.units) * product.price.units)
-        > 5_000_000
+        > promised_tries
   }
 }
 
@@ -81,7 +93,10 @@ pub fn choose(catalog: [Product], material: Str, unit: Unit, needed: Need) -> Li
   if offers.is_empty() { fail Refusal.no_product }
   packs = offers.map(offer => Pack { size: offer.pack_size.units, price: offer.price.units })
   prove packs.size == catalog.count(product => product.is_for(material, unit))
-  counts = count_packs(packs, needed.units, unit.step.units) catch _ { fail Refusal.too_many_mixes }
+  counts = cheapest_mix(packs, needed.units, unit.step.units) catch _ {
+    fail Refusal.too_many_mixes
+  }
+
   prove are_packs_of(packs, offers)
   prove every rival: List<Purchase> {
     if are_from(rival, catalog, material, unit) and covered(rival) >= needed.units {
@@ -103,22 +118,28 @@ const min_tries = 10_000
 
 // The search is nearly always quicker, so it goes first. If a table can be made, that takes over
 // once the search has run about as long as the table will.
-fn count_packs(packs: [Pack], needed: Size, step: Size) -> List<Size> {
+fn cheapest_mix(packs: [Pack], needed: Size, step: Size) -> List<Size> {
   require packs.size >= 1, step >= 1
-  proved require cheapest.is_in_order_of_value(packs)
+  proved require mix_search.is_in_order_of_value(packs)
   proved require every pack in packs { pack.size % step == 0 and pack.price <= 1_000_000_000 }
   claim if succeeds {
     result.size == packs.size and is_cheapest(packs, result, needed)
   }
 
-  claim if fails { packs.size > 100 or needed > 5_000_000 * step }
   claim if fails {
-    packs.size >= 2 and any pack in packs { packs.size * price_alone(pack, needed) > 5_000_000 }
+    packs.size > promised_products or needed > promised_steps * step
   }
 
-  work = tabled.work(packs.size, needed, step) else return cheapest.count_packs(packs, needed)
-  cheapest.count_packs(packs, needed, most_tries: max(work / work_per_try, min_tries)) catch _ {
-    tabled.count_packs(packs, needed, step)
+  claim if fails {
+    packs.size >= 2
+      and any pack in packs { packs.size * price_alone(pack, needed) > promised_tries }
+  }
+
+  work =
+    mix_table.work(packs.size, needed, step) else return mix_search.settle_and_search(packs, needed)
+  most_tries = max(work / work_per_try, min_tries)
+  mix_search.settle_and_search(packs, needed, most_tries) catch _ {
+    mix_table.fill_and_trace(packs, needed, step)
   }
 }
 

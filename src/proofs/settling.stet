@@ -1,5 +1,5 @@
 // Why bulk packs can be settled without a search. None of this is compiled.
-part of cheapest
+part of mix_search
 
 // No mix beats the best price per unit.
 proof fn pays_the_rate(packs: [Pack], best: Pack, needed: Int, budget: Int) {

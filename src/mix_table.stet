@@ -1,8 +1,8 @@
 // The cheapest mix of packs, from a table of the lowest price for every amount up to the one that's
-// needed. That's usually far slower than the search in cheapest.stet, but no prices can defeat it.
+// needed. That's usually far slower than mix_search.stet, but no prices can defeat it.
 import ./mixes { Pack, can_buy, is_cheapest, mix_price, mix_size }
 
-part proofs/tabled
+part proofs/mix_table
 
 // The table has 8 bytes for each step, and every pack takes a pass over it. At these limits that's
 // 40 MB and about half a second.
@@ -22,7 +22,7 @@ pub fn work(pack_count: Size, needed: Size, step: Size) -> Size? {
 }
 
 // Returns how many of each pack to buy. Each holds a whole number of `step`s.
-pub fn count_packs(packs: [Pack], needed: Size, step: Size) -> List<Size> {
+pub fn fill_and_trace(packs: [Pack], needed: Size, step: Size) -> List<Size> {
   require packs.size >= 1, step >= 1, needed.ceil_div(step) <= max_steps
   proved require every pack in packs { pack.size % step == 0 and pack.price <= 1_000_000_000 }
   claim result.size == packs.size and is_cheapest(packs, result, needed)

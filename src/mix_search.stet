@@ -1,4 +1,5 @@
-// The search for the cheapest mix of packs. It's exact: it finds that mix, or says that it gave up.
+// The search for the cheapest mix of packs, which is the first of two methods. It's exact: it finds
+// that mix, or says that it gave up. Then packs.stet turns to mix_table.stet, if a table would fit.
 //
 // Call the pack with the best price per unit the filler. Any mix is some *extras*, which are other
 // packs, topped up with filler. So the search lists sets of extras, cheapest first, each being an
@@ -12,7 +13,7 @@
 import sorted { Entry, SortedMap }
 import ./mixes { Pack, can_buy, is_cheapest, mix_price, mix_size, price_alone }
 
-part proofs/cheapest, proofs/settling
+part proofs/mix_search, proofs/settling
 
 // The problem is a knapsack, so some catalogs defeat any search. This bounds its time and memory
 // under each ceiling.
@@ -409,7 +410,7 @@ pub spec fn is_in_order_of_value(packs: [Pack]) -> Bool {
 // Next to a bulk pack every other has a high premium, so the search could rule little out. Such
 // packs are therefore settled first. Each takes as much as it can, and what's left over is covered
 // by one more of it or by the packs after it.
-pub fn count_packs(packs: [Pack], needed: Size, most_tries: Size = max_tries) -> List<Size> {
+pub fn settle_and_search(packs: [Pack], needed: Size, most_tries: Size = max_tries) -> List<Size> {
   require packs.size >= 1
   proved require is_in_order_of_value(packs)
   claim if succeeds {

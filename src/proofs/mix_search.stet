@@ -4,7 +4,7 @@
 // (`has_listed`). When nothing is left waiting, adding any pack to a set that can be ignored gives
 // another (`ignores_larger`). Every mix is built that way from the empty set, so none is cheaper
 // than the best kept set with filler (`finishes`).
-part of cheapest
+part of mix_search
 
 // ## Standing in
 

@@ -1,5 +1,5 @@
 // Why the table has the lowest prices, and a mix for each. None of this is compiled.
-part of tabled
+part of mix_table
 
 // The cheapest mix has none of the first pack, or it has one and the cheapest mix for the rest.
 spec fn lowest(packs: [Pack], amount: Int) -> Int {
