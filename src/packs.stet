@@ -183,14 +183,14 @@ fn best_value_first(take products: List<Product>) -> List<Product> {
   products
 }
 
-// Starts from `counts` packs of each offer, adds packs of the first until there's enough, and takes
-// out any that are spare. So whatever the counts are, the result is neither short nor wasteful.
+// Buys `counts` packs of each offer, less any spares. Even a cheapest mix may have free ones.
 fn fit(offers: [Product], counts: [Size], needed: Need) -> List<Purchase> {
-  require 1 <= offers.size == counts.size
+  require offers.size == counts.size
+  spec given = as_purchases(offers, counts)
+  proved require covered(given) >= needed.units
   claim covered(result) >= needed.units and has_no_spare(result, needed)
   claim every purchase in result { offers.has(purchase.product) }
-  spec given = as_purchases(offers, counts)
-  claim if covered(given) >= needed.units { price_of(result) <= price_of(given) }
+  claim price_of(result) <= price_of(given)
 
   var purchases = List<Purchase>(), total = 0
   for at in 0..offers.size {
@@ -198,13 +198,6 @@ fn fit(offers: [Product], counts: [Size], needed: Need) -> List<Purchase> {
 
     purchases.push(Purchase { product: offers[at], packs: counts[at] })
     total += counts[at] * offers[at].pack_size.units
-  }
-
-  if total < needed.units {
-    size = offers[0].pack_size.units
-    more = (needed.units - total).ceil_div(size)
-    purchases[0].packs += more
-    total += more * size
   }
 
   without_spares(purchases, total - needed.units)

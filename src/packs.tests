@@ -25,9 +25,9 @@ test "a cheaper product of another unit or material is passed over" {
 
 test "nothing is bought when nothing is needed" { expect choose([], "Trim", :m, 0).is_empty() }
 
-test "counts are topped up or cut down to fit" {
+test "counts are cut down to fit" {
   offers = [offer("long", "Trim", :m, 3, 6), offer("short", "Trim", :m, 1, 3)]
-  expect shown(fit(offers, [0, 1], 7)) == "2 long, 1 short"
+  expect shown(fit(offers, [2, 1], 7)) == "2 long, 1 short"
   expect shown(fit(offers, [5, 5], 7)) == "1 long, 4 short"
 }
 
