@@ -5,14 +5,13 @@ import ./mix_search
 import ./measure { Need, Unit }
 import ./mixes { Pack, can_buy, is_cheapest, mix_price, mix_size, price_alone }
 import ./product { Product, material_key }
+import ./refusals { Reason }
 import ./mix_table
 
 part proofs/packs
 
 pub data Purchase { product: Product, packs: Size }
 pub Purchase is Json
-
-pub type Refusal = no_product | too_many_mixes
 
 // How much the purchases hold, in ten-thousandths of their unit.
 pub spec fn covered(purchases: [Purchase]) -> Int {
@@ -84,18 +83,17 @@ pub fn choose(catalog: [Product], material: Str, unit: Unit, needed: Need) -> Li
     }
   }
 
-  claim (fails Refusal.no_product) == (needed > 0 and not is_sold(catalog, material, unit))
-  claim if fails Refusal.too_many_mixes { has_many_mixes(catalog, material, unit, needed) }
+  claim (fails Reason.no_product) == (needed > 0 and not is_sold(catalog, material, unit))
+  claim if fails Reason.too_many_mixes { has_many_mixes(catalog, material, unit, needed) }
+  claim never (fails Reason.too_costly)
 
   if needed == 0 { return [] }
   offers = best_value_first(catalog.filter(product => supplies(product, material, unit)))
   prove every offer in offers { catalog.has(offer) and offer.is_for(material, unit) }
-  if offers.is_empty() { fail Refusal.no_product }
+  if offers.is_empty() { fail Reason.no_product }
   packs = offers.map(offer => Pack { size: offer.pack_size.units, price: offer.price.units })
   prove packs.size == catalog.count(product => product.is_for(material, unit))
-  counts = cheapest_mix(packs, needed.units, unit.step.units) catch _ {
-    fail Refusal.too_many_mixes
-  }
+  counts = cheapest_mix(packs, needed.units, unit.step.units) catch _ { fail Reason.too_many_mixes }
 
   prove are_packs_of(packs, offers)
   prove every rival: List<Purchase> {

@@ -5,6 +5,7 @@ import ./groups
 import ./measure { Amount, Cost, Money, Need, Unit }
 import ./packs { Purchase, are_from, covered, has_many_mixes, has_no_spare, is_sold, price_of }
 import ./product { Name, Product, material_key }
+import ./refusals { Reason, Unplanned }
 import ./rooms { Room, are_rooms_of, cents_of }
 import ./shares { are_fair, favor_largest_losses }
 import ./takeoff { EntryKey, Line, PricedLine, entry_of, entry_keys }
@@ -29,9 +30,6 @@ pub Material is Json
 
 // `lines` has the lines of all the entries, in the takeoff's order.
 pub data Plan { materials: List<Material>, lines: List<PricedLine>, rooms: List<Room>, total: Cost }
-
-pub type Reason = no_product | too_many_mixes | too_costly
-pub data Unplanned { at: Size, reason: Reason }
 
 // Whether buying these would do for an entry's lines: they're its own products, and hold all that
 // the lines want.
@@ -86,9 +84,9 @@ spec fn are_right(materials: [Material], lines: [Line], products: [Product]) -> 
 const too_many_cents = 1_000_000_000_000_000
 
 // Whether the reason is true of an entry, once the entries before it have cost `spent`.
-spec fn Reason.holds(self, entry: [Line], products: [Product], spent: Int) -> Bool {
+spec fn is_true_of(reason: Reason, entry: [Line], products: [Product], spent: Int) -> Bool {
   first = entry.first() else return false
-  entry.any(line => line.quantity > 0) and match self {
+  entry.any(line => line.quantity > 0) and match reason {
     :no_product => not is_sold(products, first.material, first.unit)
     :too_many_mixes => any needed: Need {
       is_needed(needed, entry, first.unit)
@@ -112,7 +110,7 @@ spec fn is_refused_after(
   earlier.size < keys.size
     and are_right(earlier, lines, products)
     and total_of(earlier) < too_many_cents
-    and reason.holds(entry_of(keys[earlier.size], lines), products, total_of(earlier))
+    and is_true_of(reason, entry_of(keys[earlier.size], lines), products, total_of(earlier))
     and is_first_with_quantity(at, keys[earlier.size], lines)
 }
 
@@ -160,7 +158,7 @@ pub fn for_takeoff(lines: [Line], products: [Product]) -> Plan {
     }
 
     material = for_entry(entry, offers) catch reason {
-      prove reason.holds(entry, products, total_of(materials))
+      prove is_true_of(reason, entry, products, total_of(materials))
       named = first_with_quantity(first.entry_key(), lines)
       prove is_refused_after(materials, named, reason, lines, products)
       fail Unplanned { at: named, reason }
@@ -248,7 +246,7 @@ fn first_with_quantity(key: EntryKey, lines: [Line]) -> Size {
 fn for_entry(entry: [Line], products: [Product]) -> Material {
   require entry.size >= 1
   claim if succeeds { is_right(result, entry, products) }
-  claim if fails Reason(reason) { reason.holds(entry, products, 0) }
+  claim if fails Reason(reason) { is_true_of(reason, entry, products, 0) }
 
   // Nobody runs out on site: the packs hold every room's takeoff and waste, before any rounding.
   claim if succeeds { is_enough(covered(result.purchases), entry) }
@@ -257,13 +255,7 @@ fn for_entry(entry: [Line], products: [Product]) -> Material {
   needed = wants.quantity_needed(entry, first.unit)
     else panic("each line was within the limit when it was saved")
   proof wants.nothing_needs_nothing(needed, entry, first.unit)
-  purchases = packs.choose(products, first.material, first.unit, needed) catch refusal {
-    fail match refusal {
-      :no_product => Reason.no_product
-      :too_many_mixes => Reason.too_many_mixes
-    }
-  }
-
+  purchases = packs.choose(products, first.material, first.unit, needed)
   prove every rival: List<Purchase> {
     if would_do(rival, entry, products) { covered(rival) >= needed.units }
   } by {

@@ -1,6 +1,5 @@
 // A job's shopping list, which is worked out from the current catalog each time it's asked for.
 import csv
-import error
 import json { Json }
 import server/db { Db, Tx }
 import server/http { SignedIn }
@@ -10,7 +9,7 @@ import ./access { Bearer }
 import ./catalog
 import ./jobs
 import ./measure { Cost }
-import ./plan { Material, Plan, Reason }
+import ./plan { Material, Plan }
 import ./product { Product, material_key }
 import ./rooms { Room }
 import ./takeoff { PricedLine }
@@ -64,25 +63,10 @@ fn shopping_list(caller: SignedIn<Bearer>, request: http.Request, id: Int) -> Sh
   })
 
   Plan { materials, lines, rooms, total } = request.compute(() => {
-    plan.for_takeoff(job.takeoff, products) catch unplanned {
-      fail takeoff.about_line(unplanned.at, refusal(unplanned.reason))
-    }
+    plan.for_takeoff(job.takeoff, products) catch unplanned { fail unplanned.error() }
   })
 
   ShoppingList { job: job.name, catalog_version, materials, lines, rooms, total }
-}
-
-fn refusal(reason: Reason) -> error.Error {
-  match reason {
-    :no_product =>
-      error.new(422, "the catalog has no packs of this material in this unit", code: "no_product")
-    :too_many_mixes => error.new(
-      422,
-      "this material has too many mixes to find the cheapest",
-      code: "too_many_mixes",
-    )
-    :too_costly => error.new(422, "with this material, the total is too large", code: "too_costly")
-  }
 }
 
 fn download(caller: SignedIn<Bearer>, request: http.Request, id: Int) -> http.Response {

@@ -68,7 +68,7 @@ proof fn lines_add_up(priced: [PricedLine], lines: [Line], materials: [Material]
 // An entry that takes the total over its limit costs something, so it needs a product that's sold.
 proof fn is_too_costly(material: Material, entry: [Line], products: [Product], spent: Int) {
   require is_right(material, entry, products), spent < too_many_cents <= spent + material.cost.units
-  claim Reason.too_costly.holds(entry, products, spent)
+  claim is_true_of(:too_costly, entry, products, spent)
 
   wants.nothing_needs_nothing(material.needed, entry, material.unit)
   prove material.purchases.size >= 1
