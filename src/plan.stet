@@ -8,14 +8,14 @@ import ./product { Name, Product, material_key }
 import ./refusals { Reason, Unplanned }
 import ./rooms { Room, are_rooms_of, cents_of }
 import ./shares { are_fair, favor_largest_losses }
-import ./takeoff { EntryKey, Line, PricedLine, entry_of, entry_keys }
+import ./takeoff { EntryKey, Line, PricedLine, entry_keys, lines_of_entry }
 import ./wants { exact_weights, is_enough, is_needed }
 
 part proofs/plan
 
 // One entry of a shopping list, which is what to buy for the lines of one material and unit.
 // `covered` is how much the purchases hold, and `takeoff` is the line if there's just one.
-pub data Material {
+pub data Entry {
   material: Name,
   unit: Unit,
   takeoff: Line?,
@@ -26,57 +26,57 @@ pub data Material {
   cost: Cost,
 }
 
-pub Material is Json
+pub Entry is Json
 
 // `lines` has the lines of all the entries, in the takeoff's order.
-pub data Plan { materials: List<Material>, lines: List<PricedLine>, rooms: List<Room>, total: Cost }
+pub data Plan { entries: List<Entry>, lines: List<PricedLine>, rooms: List<Room>, total: Cost }
 
-// Whether buying these would do for an entry's lines: they're its own products, and hold all that
-// the lines want.
-spec fn would_do(purchases: [Purchase], entry: [Line], products: [Product]) -> Bool {
-  entry.size >= 1
-    and are_from(purchases, products, entry[0].material, entry[0].unit)
-    and is_enough(covered(purchases), entry)
+// Whether buying these would do for an entry's lines: they're its own products, and nobody runs out
+// on site, since they hold every room's takeoff and waste before any rounding.
+spec fn would_do(purchases: [Purchase], entry_lines: [Line], products: [Product]) -> Bool {
+  entry_lines.size >= 1
+    and are_from(purchases, products, entry_lines[0].material, entry_lines[0].unit)
+    and is_enough(covered(purchases), entry_lines)
 }
 
 // Nothing that would do for the entry costs less than `cents`.
-spec fn costs_at_least(entry: [Line], products: [Product], cents: Int) -> Bool {
+spec fn costs_at_least(entry_lines: [Line], products: [Product], cents: Int) -> Bool {
   every rival: List<Purchase> {
-    if would_do(rival, entry, products) { price_of(rival) >= cents }
+    if would_do(rival, entry_lines, products) { price_of(rival) >= cents }
   }
 }
 
 // These are the entry's lines, and each has its share of the cost.
-spec fn share_cost(priced: [PricedLine], entry: [Line], cost: Cost) -> Bool {
+spec fn share_cost(priced: [PricedLine], entry_lines: [Line], cost: Cost) -> Bool {
   costs = priced.map(each => each.cost)
-  priced.map(each => each.line.value) == entry
-    and are_fair(costs, cost, exact_weights(entry))
-    and favor_largest_losses(costs, cost, exact_weights(entry))
+  priced.map(each => each.line.value) == entry_lines
+    and are_fair(costs, cost, exact_weights(entry_lines))
+    and favor_largest_losses(costs, cost, exact_weights(entry_lines))
 }
 
 // All that an estimator is promised about an entry.
-spec fn is_right(material: Material, entry: [Line], products: [Product]) -> Bool {
-  entry.size >= 1
-    and material.material == entry[0].material
-    and material.unit == entry[0].unit
-    and material.takeoff == (if entry.size == 1 { some(entry[0]) } else { none })
-    and share_cost(material.lines, entry, material.cost)
-    and is_needed(material.needed, entry, material.unit)
-    and material.covered.units == covered(material.purchases)
-    and material.covered >= material.needed
-    and has_no_spare(material.purchases, material.needed)
-    and material.cost.units == price_of(material.purchases)
-    and would_do(material.purchases, entry, products)
-    and costs_at_least(entry, products, material.cost.units)
+spec fn is_right(entry: Entry, entry_lines: [Line], products: [Product]) -> Bool {
+  entry_lines.size >= 1
+    and entry.material == entry_lines[0].material
+    and entry.unit == entry_lines[0].unit
+    and entry.takeoff == (if entry_lines.size == 1 { some(entry_lines[0]) } else { none })
+    and share_cost(entry.lines, entry_lines, entry.cost)
+    and is_needed(entry.needed, entry_lines, entry.unit)
+    and entry.covered.units == covered(entry.purchases)
+    and entry.covered >= entry.needed
+    and has_no_spare(entry.purchases, entry.needed)
+    and entry.cost.units == price_of(entry.purchases)
+    and would_do(entry.purchases, entry_lines, products)
+    and costs_at_least(entry_lines, products, entry.cost.units)
 }
 
-spec fn total_of(materials: [Material]) -> Int { materials.sum(material => material.cost.units) }
+spec fn total_of(entries: [Entry]) -> Int { entries.sum(entry => entry.cost.units) }
 
 // These are right for the takeoff's first entries, in order.
-spec fn are_right(materials: [Material], lines: [Line], products: [Product]) -> Bool {
+spec fn are_right(entries: [Entry], lines: [Line], products: [Product]) -> Bool {
   keys = entry_keys(lines)
-  materials.size <= keys.size and every at in 0..materials.size {
-    is_right(materials[at], entry_of(keys[at], lines), products)
+  entries.size <= keys.size and every at in 0..entries.size {
+    is_right(entries[at], lines_of_entry(keys[at], lines), products)
   }
 }
 
@@ -84,23 +84,23 @@ spec fn are_right(materials: [Material], lines: [Line], products: [Product]) -> 
 const too_many_cents = 1_000_000_000_000_000
 
 // Whether the reason is true of an entry, once the entries before it have cost `spent`.
-spec fn is_true_of(reason: Reason, entry: [Line], products: [Product], spent: Int) -> Bool {
-  first = entry.first() else return false
-  entry.any(line => line.quantity > 0) and match reason {
+spec fn is_true_of(reason: Reason, entry_lines: [Line], products: [Product], spent: Int) -> Bool {
+  first = entry_lines.first() else return false
+  entry_lines.any(line => line.quantity > 0) and match reason {
     :no_product => not is_sold(products, first.material, first.unit)
     :too_many_mixes => any needed: Need {
-      is_needed(needed, entry, first.unit)
+      is_needed(needed, entry_lines, first.unit)
         and has_many_mixes(products, first.material, first.unit, needed)
     }
     :too_costly => is_sold(products, first.material, first.unit)
-      and costs_at_least(entry, products, too_many_cents - spent)
+      and costs_at_least(entry_lines, products, too_many_cents - spent)
   }
 }
 
 // The first entries could be bought as `earlier`, and the reason is true of the next. `at` is that
 // one's first line that has a quantity.
 spec fn is_refused_after(
-  earlier: [Material],
+  earlier: [Entry],
   at: Int,
   reason: Reason,
   lines: [Line],
@@ -110,7 +110,7 @@ spec fn is_refused_after(
   earlier.size < keys.size
     and are_right(earlier, lines, products)
     and total_of(earlier) < too_many_cents
-    and is_true_of(reason, entry_of(keys[earlier.size], lines), products, total_of(earlier))
+    and is_true_of(reason, lines_of_entry(keys[earlier.size], lines), products, total_of(earlier))
     and is_first_with_quantity(at, keys[earlier.size], lines)
 }
 
@@ -118,29 +118,28 @@ spec fn is_refused_after(
 pub fn for_takeoff(lines: [Line], products: [Product]) -> Plan {
   spec keys = entry_keys(lines)
   claim if succeeds {
-    result.materials.size == keys.size and are_right(result.materials, lines, products)
+    result.entries.size == keys.size and are_right(result.entries, lines, products)
   }
 
-  claim if succeeds { result.total.units == total_of(result.materials) }
-  claim if succeeds { are_priced_by(result.lines, lines, result.materials) }
+  claim if succeeds { result.total.units == total_of(result.entries) }
+  claim if succeeds { are_priced_by(result.lines, lines, result.entries) }
   claim if succeeds { are_rooms_of(result.rooms, result.lines) }
   claim if succeeds {
     result.rooms.sum(each => each.cost.units) == result.total.units
   }
 
   claim if fails Unplanned { at, reason } {
-    any earlier: List<Material> { is_refused_after(earlier, at, reason, lines, products) }
+    any earlier: List<Entry> { is_refused_after(earlier, at, reason, lines, products) }
   }
 
   by_material = products.group_by(product => material_key(product.material))
-  var materials = List<Material>(), total: Cost = 0
-  entries = takeoff.entries(lines)
-  for at, entry in entries {
-    invariant materials.size == at and are_right(materials, lines, products)
-    invariant total.units == total_of(materials)
+  var entries = List<Entry>(), total: Cost = 0
+  for at, entry_lines in takeoff.group_by_entry(lines) {
+    invariant entries.size == at and are_right(entries, lines, products)
+    invariant total.units == total_of(entries)
 
-    first = entry[0]
-    prove entry == entry_of(keys[at], lines) and first.entry_key() == keys[at]
+    first = entry_lines[0]
+    prove entry_lines == lines_of_entry(keys[at], lines) and first.entry_key() == keys[at]
     offers: [Product] = by_material.get(material_key(first.material)) else []
     prove every product in offers { products.has(product) }
     prove every product in products {
@@ -157,36 +156,36 @@ pub fn for_takeoff(lines: [Line], products: [Product]) -> Plan {
       )
     }
 
-    material = for_entry(entry, offers) catch reason {
-      prove is_true_of(reason, entry, products, total_of(materials))
+    entry = for_entry(entry_lines, offers) catch reason {
+      prove is_true_of(reason, entry_lines, products, total_of(entries))
       named = first_with_quantity(first.entry_key(), lines)
-      prove is_refused_after(materials, named, reason, lines, products)
+      prove is_refused_after(entries, named, reason, lines, products)
       fail Unplanned { at: named, reason }
     }
 
-    prove is_right(material, entry, products)
-    total = Cost.of(total + material.cost) else {
-      proof is_too_costly(material, entry, products, total_of(materials))
+    prove is_right(entry, entry_lines, products)
+    total = Cost.of(total + entry.cost) else {
+      proof is_too_costly(entry, entry_lines, products, total_of(entries))
       named = first_with_quantity(first.entry_key(), lines)
-      prove is_refused_after(materials, named, :too_costly, lines, products)
+      prove is_refused_after(entries, named, :too_costly, lines, products)
       fail Unplanned { at: named, reason: :too_costly }
     }
 
-    materials.push(material)
+    entries.push(entry)
   }
 
-  proof have_the_lines(materials, lines, products)
-  priced = in_takeoff_order(lines, materials)
-  proof lines_add_up(priced, lines, materials)
-  Plan { materials, lines: priced, rooms: rooms.add_up(priced), total }
+  proof have_the_lines(entries, lines, products)
+  priced = in_takeoff_order(lines, entries)
+  proof lines_add_up(priced, lines, entries)
+  Plan { entries, lines: priced, rooms: rooms.add_up(priced), total }
 }
 
 // These are the takeoff's lines in order, each at the cost that it has in its entry.
-spec fn are_priced_by(priced: [PricedLine], lines: [Line], materials: [Material]) -> Bool {
+spec fn are_priced_by(priced: [PricedLine], lines: [Line], entries: [Entry]) -> Bool {
   keys = entry_keys(lines)
   priced.map(each => each.line.value) == lines
-    and materials.size == keys.size
-    and every at in 0..keys.size { materials[at].lines == priced_in(keys[at], priced) }
+    and entries.size == keys.size
+    and every at in 0..keys.size { entries[at].lines == priced_in(keys[at], priced) }
 }
 
 spec fn priced_in(key: EntryKey, priced: [PricedLine]) -> [PricedLine] {
@@ -194,34 +193,34 @@ spec fn priced_in(key: EntryKey, priced: [PricedLine]) -> [PricedLine] {
 }
 
 // Each line takes the next of its entry's priced lines.
-fn in_takeoff_order(lines: [Line], materials: [Material]) -> List<PricedLine> {
-  proved require are_entries_of(materials, lines)
-  claim are_priced_by(result, lines, materials)
+fn in_takeoff_order(lines: [Line], entries: [Entry]) -> List<PricedLine> {
+  proved require are_entries_of(entries, lines)
+  claim are_priced_by(result, lines, entries)
 
   spec keys = entry_keys(lines)
   var positions = Map<EntryKey, Int>()
-  for at, material in materials {
+  for at, entry in entries {
     invariant every earlier in 0..at { positions.get(keys[earlier]) == earlier }
 
-    positions[material.lines[0].line.value.entry_key()] = at
+    positions[entry.lines[0].line.value.entry_key()] = at
   }
 
-  var priced = List<PricedLine>(), taken = List.filled(materials.size, 0)
+  var priced = List<PricedLine>(), taken = List.filled(entries.size, 0)
   for done, line in lines {
-    invariant priced.map(each => each.line.value) == lines[..done] and taken.size == materials.size
+    invariant priced.map(each => each.line.value) == lines[..done] and taken.size == entries.size
     invariant every i in 0..keys.size {
-      taken[i] == entry_of(keys[i], lines[..done]).size
-        and taken[i] <= materials[i].lines.size
-        and priced_in(keys[i], priced) == materials[i].lines[..taken[i]]
+      taken[i] == lines_of_entry(keys[i], lines[..done]).size
+        and taken[i] <= entries[i].lines.size
+        and priced_in(keys[i], priced) == entries[i].lines[..taken[i]]
     }
 
     at = positions.get(line.entry_key()) else panic("every line is in an entry")
     prove keys.has(line.entry_key())
     prove 0 <= at < keys.size and keys[at] == line.entry_key()
     proof is_next_in_entry(lines, done)
-    prove materials[at].lines.map(each => each.line.value) == entry_of(keys[at], lines)
-    prove materials[at].lines[taken[at]].line.value == line
-    priced.push(materials[at].lines[taken[at]])
+    prove entries[at].lines.map(each => each.line.value) == lines_of_entry(keys[at], lines)
+    prove entries[at].lines[taken[at]].line.value == line
+    priced.push(entries[at].lines[taken[at]])
     taken[at] += 1
   }
 
@@ -243,32 +242,29 @@ fn first_with_quantity(key: EntryKey, lines: [Line]) -> Size {
     else panic("an entry that needs nothing isn't refused")
 }
 
-fn for_entry(entry: [Line], products: [Product]) -> Material {
-  require entry.size >= 1
-  claim if succeeds { is_right(result, entry, products) }
-  claim if fails Reason(reason) { is_true_of(reason, entry, products, 0) }
+fn for_entry(entry_lines: [Line], products: [Product]) -> Entry {
+  require entry_lines.size >= 1
+  claim if succeeds { is_right(result, entry_lines, products) }
+  claim if fails Reason(reason) { is_true_of(reason, entry_lines, products, 0) }
 
-  // Nobody runs out on site: the packs hold every room's takeoff and waste, before any rounding.
-  claim if succeeds { is_enough(covered(result.purchases), entry) }
-
-  first = entry[0]
-  needed = wants.quantity_needed(entry, first.unit)
+  first = entry_lines[0]
+  needed = wants.quantity_needed(entry_lines, first.unit)
     else panic("each line was within the limit when it was saved")
-  proof wants.nothing_needs_nothing(needed, entry, first.unit)
+  proof wants.nothing_needs_nothing(needed, entry_lines, first.unit)
   purchases = packs.choose(products, first.material, first.unit, needed)
   prove every rival: List<Purchase> {
-    if would_do(rival, entry, products) { covered(rival) >= needed.units }
+    if would_do(rival, entry_lines, products) { covered(rival) >= needed.units }
   } by {
-    covers_needed(rival, entry, products, needed)
+    covers_needed(rival, entry_lines, products, needed)
   }
 
   held = purchases.sum(purchase => purchase.packs * purchase.product.pack_size.units)
   cost = cost_of(purchases) else fail Reason.too_costly
-  Material {
+  Entry {
     material: first.material,
     unit: first.unit,
-    takeoff: if entry.size == 1 { first } else { none },
-    lines: price_lines(entry, cost),
+    takeoff: if entry_lines.size == 1 { first } else { none },
+    lines: price_lines(entry_lines, cost),
     needed,
     covered: Amount.units(held),
     purchases,
@@ -276,11 +272,14 @@ fn for_entry(entry: [Line], products: [Product]) -> Material {
   }
 }
 
-fn price_lines(entry: [Line], cost: Cost) -> List<PricedLine> {
-  claim share_cost(result, entry, cost)
+fn price_lines(entry_lines: [Line], cost: Cost) -> List<PricedLine> {
+  claim share_cost(result, entry_lines, cost)
 
-  costs = shares.split(cost, wants.weights(entry))
-  List.filled_by(entry.size, at => PricedLine { line: Flat(entry[at]), cost: costs[at] })
+  costs = shares.split(cost, wants.weights(entry_lines))
+  List.filled_by(entry_lines.size, at => PricedLine {
+    line: Flat(entry_lines[at]),
+    cost: costs[at],
+  })
 }
 
 pub fn cost_of(purchases: [Purchase]) -> Cost? {

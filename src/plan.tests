@@ -19,7 +19,7 @@ test "no mix of real sheets is cheaper, for a cupboard or for 500 square meters"
 test "each line of a job at real sizes costs what a plain search says" {
   example = model.example(u64(each(0..40)))
   plan = for_takeoff(example.takeoff, example.catalog)
-  expect plan.materials.map(material => material.cost.units) == example.cents
+  expect plan.entries.map(entry => entry.cost.units) == example.cents
 }
 
 test "splitting lines between rooms and shuffling them buys the same packs" {
@@ -44,9 +44,9 @@ test "splitting lines between rooms and shuffling them buys the same packs" {
   rng.shuffle(edit split)
   (before, after) =
     (for_takeoff(example.takeoff, example.catalog), for_takeoff(split, example.catalog))
-  expect after.materials.size == before.materials.size
-  for material in before.materials {
-    expect after.materials.any(other => other.purchases == material.purchases)
+  expect after.entries.size == before.entries.size
+  for entry in before.entries {
+    expect after.entries.any(other => other.purchases == entry.purchases)
   }
 
   expect after.rooms.size == 4 and after.rooms.sum(room => room.cost.units) == example.cents.sum()
@@ -67,8 +67,8 @@ fn respaced(name: Str, edit rng: random.Rng) -> Text {
 
 // Each SKU that's bought and how many packs, and then what each room costs.
 fn outcome(plan: Plan) -> Text {
-  bought = plan.materials.map(
-    material => material.purchases.map(purchase => "{purchase.packs} {purchase.product.sku}")
+  bought = plan.entries.map(
+    entry => entry.purchases.map(purchase => "{purchase.packs} {purchase.product.sku}")
   )
   "{bought} {plan.rooms.map(room => room.cost)}"
 }
@@ -137,7 +137,7 @@ test "a supplier who charges by the unit, with discounts for bulk, always gets a
   offers = model.offers_at_one_rate(edit rng, unit)
   quantity = Amount.units(rng.between(100_000, 1_000_000) * Int(10).pow(rng.below(4)))
   plan = for_takeoff([line("Stock", unit, quantity)], offers)
-  expect plan.materials[0].covered >= quantity
+  expect plan.entries[0].covered >= quantity
 }
 
 test "a tie in price gets the same mix whatever the order of the catalog" {

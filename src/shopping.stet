@@ -9,7 +9,7 @@ import ./access { Bearer }
 import ./catalog
 import ./jobs
 import ./measure { Cost }
-import ./plan { Material, Plan }
+import ./plan { Entry, Plan }
 import ./product { Product, material_key }
 import ./rooms { Room }
 import ./takeoff { PricedLine }
@@ -25,7 +25,7 @@ pub fn add_routes(edit router: http.Router<Bearer>) {
 data ShoppingList {
   job: Text,
   catalog_version: Text,
-  materials: List<Material>,
+  materials: List<Entry>,
   lines: List<PricedLine> = [],
   rooms: List<Room>,
   total: Cost,
@@ -46,7 +46,7 @@ fn shopping_list(caller: SignedIn<Bearer>, request: http.Request, id: Int) -> Sh
 
   claim if succeeds {
     any plan.for_takeoff(_, _) returned made {
-      made.materials == result.materials
+      made.entries == result.materials
         and made.lines == result.lines
         and made.rooms == result.rooms
         and made.total == result.total
@@ -62,7 +62,7 @@ fn shopping_list(caller: SignedIn<Bearer>, request: http.Request, id: Int) -> Sh
     (job, catalog.current_version(edit tx), products)
   })
 
-  Plan { materials, lines, rooms, total } = request.compute(() => {
+  Plan { entries: materials, lines, rooms, total } = request.compute(() => {
     plan.for_takeoff(job.takeoff, products) catch unplanned { fail unplanned.error() }
   })
 
@@ -75,20 +75,19 @@ fn download(caller: SignedIn<Bearer>, request: http.Request, id: Int) -> http.Re
 }
 
 // One row for each product. There's no row for the total, so that the cost column can be summed.
-fn as_sheet(materials: [Material]) -> csv.Writer {
+fn as_sheet(entries: [Entry]) -> csv.Writer {
   // Only :codes protects such a SKU, but it puts a ' before every SKU that has a digit.
-  has_date = materials.any(
-    material => material.purchases.any(purchase => reads_as_date(purchase.product.sku))
-  )
+  has_date =
+    entries.any(entry => entry.purchases.any(purchase => reads_as_date(purchase.product.sku)))
   skus: csv.ColumnFormat = if has_date { :codes } else { :words }
   var sheet = csv.Writer.for_people(',', columns: [:words, skus, :words])
   sheet.write_row(["material", "sku", "name", "unit", "pack_size", "packs", "price", "cost"])
-  for material in materials {
-    for purchase in material.purchases {
+  for entry in entries {
+    for purchase in entry.purchases {
       product = purchase.product
       cost = plan.cost_of([purchase]) else panic("one purchase costs no more than the total")
       sheet.write_row([
-        material.material,
+        entry.material,
         product.sku,
         product.name,
         product.unit.name,

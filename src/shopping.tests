@@ -26,13 +26,13 @@ fn loft() -> List<Text> {
 }
 
 fn summary(reply: Reply, at: Int) -> Text {
-  material = "materials.{at}"
-  purchases = List.filled_by(reply.int_at("{material}.purchases.size"), i => {
-    purchase = "{material}.purchases.{i}"
+  entry = "materials.{at}"
+  purchases = List.filled_by(reply.int_at("{entry}.purchases.size"), i => {
+    purchase = "{entry}.purchases.{i}"
     "{reply.int_at("{purchase}.packs")} {reply.text_at("{purchase}.product.sku")}"
   })
 
-  figures = ["needed", "covered", "cost"].map(name => "{name} {reply.json_at("{material}.{name}")}")
+  figures = ["needed", "covered", "cost"].map(name => "{name} {reply.json_at("{entry}.{name}")}")
   (purchases + figures).join(", ")
 }
 

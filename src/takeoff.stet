@@ -42,15 +42,15 @@ pub spec fn entry_keys(lines: [Line]) -> [EntryKey] {
   groups.distinct(lines.map(line => line.entry_key()))
 }
 
-pub spec fn entry_of(key: EntryKey, lines: [Line]) -> [Line] {
+pub spec fn lines_of_entry(key: EntryKey, lines: [Line]) -> [Line] {
   lines.filter(line => line.entry_key() == key)
 }
 
-pub fn entries(lines: [Line]) -> List<List<Line>> {
+pub fn group_by_entry(lines: [Line]) -> List<List<Line>> {
   spec keys = entry_keys(lines)
   claim result.size == keys.size
   claim every at in 0..keys.size {
-    result[at] == entry_of(keys[at], lines) and result[at].size >= 1
+    result[at] == lines_of_entry(keys[at], lines) and result[at].size >= 1
   }
 
   groups.in_order(lines, line => line.entry_key())
@@ -65,7 +65,7 @@ spec fn Line.repeats(self, earlier: Line) -> Bool {
 // No line has an earlier one's room, material and unit, or takes its entry over the limit.
 pub spec fn is_valid(takeoff: [Line]) -> Bool {
   every at in 0..takeoff.size {
-    wants.is_within_limit(entry_of(takeoff[at].entry_key(), takeoff[..at + 1]))
+    wants.is_small_enough_to_save(lines_of_entry(takeoff[at].entry_key(), takeoff[..at + 1]))
       and every earlier in 0..at { not takeoff[at].repeats(takeoff[earlier]) }
   }
 }
@@ -84,9 +84,9 @@ pub fn validate(takeoff: [Line]) {
 
     invariant every other: EntryKey {
       if sums.get(other) is some(so_far) {
-        so_far.is_of(entry_of(other, takeoff[..at]))
+        so_far.is_of(lines_of_entry(other, takeoff[..at]))
       } else {
-        entry_of(other, takeoff[..at]) == []
+        lines_of_entry(other, takeoff[..at]) == []
       }
     }
 
@@ -102,11 +102,11 @@ pub fn validate(takeoff: [Line]) {
     }
 
     edit sum = sums.get_or_insert(key, Sum.zero())
-    prove sum.is_of(entry_of(key, takeoff[..at]))
-    prove entry_of(key, takeoff[..at + 1]) == entry_of(key, takeoff[..at]) + [line]
+    prove sum.is_of(lines_of_entry(key, takeoff[..at]))
+    prove lines_of_entry(key, takeoff[..at + 1]) == lines_of_entry(key, takeoff[..at]) + [line]
     sum = sum.plus(line)
-    prove sum.is_of(entry_of(key, takeoff[..at + 1]))
-    if sum.is_over_limit() {
+    prove sum.is_of(lines_of_entry(key, takeoff[..at + 1]))
+    if sum.is_too_large_to_save() {
       fail about_line(
         at,
         error.bad_request("with waste, this material adds up to too much", code: "too_large"),

@@ -6,6 +6,14 @@ import ./takeoff { Line }
 
 part proofs/wants
 
+// The most that an entry can be saved with.
+const max_saved: Amount = 100_000_000
+
+// The claims have their own numbers for that and for the largest Need, so that a slip in the code's
+// can't change what's promised.
+const promised_to_save: Amount = 100_000_000
+const promised_to_plan: Amount = 100_000_000_000
+
 // The product of the denominators of the lines' waste factors.
 pub spec fn common_denominator(lines: [Line]) -> Int {
   claim result >= 1
@@ -41,7 +49,9 @@ pub spec fn is_needed(needed: Need, lines: [Line], unit: Unit) -> Bool {
     and not is_enough(needed.units - unit.step.units, lines)
 }
 
-pub spec fn is_within_limit(lines: [Line]) -> Bool { is_enough(Amount(100_000_000).units, lines) }
+pub spec fn is_small_enough_to_save(lines: [Line]) -> Bool {
+  is_enough(promised_to_save.units, lines)
+}
 
 // What some lines want, as a fraction of ten-thousandths.
 pub data Sum { numerator: Integer, denominator: Integer }
@@ -72,11 +82,10 @@ pub fn Sum.plus(self, line: Line) -> Sum {
   }
 }
 
-// Whether this is more than an entry can be saved with.
-pub fn Sum.is_over_limit(self) -> Bool {
-  claim result == (@numerator.value() > Amount(100_000_000).units * @denominator.value())
+pub fn Sum.is_too_large_to_save(self) -> Bool {
+  claim result == (@numerator.value() > promised_to_save.units * @denominator.value())
 
-  @numerator.compare(@denominator.mul_int(Amount(100_000_000).units)) > 0
+  @numerator.compare(@denominator.mul_int(max_saved.units)) > 0
 }
 
 // Rounds up to the unit's step, or returns none if that's too large to be a Need.
@@ -84,7 +93,7 @@ fn Sum.rounded_up(self, unit: Unit) -> Need? {
   spec above = @numerator.value()
   spec below = @denominator.value()
   claim if above >= 0 and below >= 1 {
-    (result is not none) == (Amount(100_000_000_000).units * below >= above)
+    (result is not none) == (promised_to_plan.units * below >= above)
   }
 
   claim if below >= 1 and result is some(needed) {
@@ -96,8 +105,8 @@ fn Sum.rounded_up(self, unit: Unit) -> Need? {
   steps = @numerator.div_rounded(@denominator.mul_int(unit.step.units), :ceiling)
     else panic("a waste factor's denominator isn't 0")
   prove if above >= 0 and below >= 1 {
-    (steps.value() * unit.step.units <= Amount(100_000_000_000).units)
-      == (Amount(100_000_000_000).units * below >= above)
+    (steps.value() * unit.step.units <= promised_to_plan.units)
+      == (promised_to_plan.units * below >= above)
   }
 
   Need.of(Amount.units(try steps.mul_int(unit.step.units).to_int()))
@@ -114,7 +123,7 @@ fn sum_of(lines: [Line]) -> Sum {
 
 // Adds up what the lines want, and rounds that up once. Returns none if it's too large.
 pub fn quantity_needed(lines: [Line], unit: Unit) -> Need? {
-  claim (result is not none) == is_enough(Amount(100_000_000_000).units, lines)
+  claim (result is not none) == is_enough(promised_to_plan.units, lines)
   claim if result is some(needed) { is_needed(needed, lines, unit) }
 
   // Waste never shrinks a takeoff.

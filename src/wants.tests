@@ -20,8 +20,8 @@ test "pieces are rounded up to a whole one, and areas and lengths to four places
 test "the smallest and largest quantities" {
   expect quantity_needed([screws(0, "1000000000/1")], each(Unit.all)) == 0
   expect quantity_needed([screws(50_000_000, "1/1")], each(Unit.all)) == 100_000_000
-  expect not sum_of([screws(50_000_000, "1/1")]).is_over_limit()
-  expect sum_of([screws(100_000_000, each("1/1000000000", "1000000000/1"))]).is_over_limit()
+  expect not sum_of([screws(50_000_000, "1/1")]).is_too_large_to_save()
+  expect sum_of([screws(100_000_000, each("1/1000000000", "1000000000/1"))]).is_too_large_to_save()
   expect quantity_needed(List.filled(1_000, screws(100_000_000, "0")), :m) == 100_000_000_000
   expect quantity_needed([screws(100_000_000, "1000000000/1")], :m) is none
 }
@@ -30,7 +30,8 @@ test "lines are added up before they're rounded" {
   expect quantity_needed(List.filled(3, screws(25, "1/3")), :piece) == 100
   expect quantity_needed([screws(10, "1/10"), screws(12, "3/20")], :m2) == 24.8
   expect quantity_needed([screws(60_000_000, "0"), screws(40_000_000, "0")], :m) == 100_000_000
-  expect sum_of([screws(60_000_000, "0"), screws(40_000_000, "1/1000000000")]).is_over_limit()
+  expect sum_of([screws(60_000_000, "0"), screws(40_000_000, "1/1000000000")])
+    .is_too_large_to_save()
 }
 
 test "1,000 lines with unlike denominators add up exactly" {

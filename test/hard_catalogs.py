@@ -51,7 +51,7 @@ def check_largest_tables():
         takeoff = [{"material": "Hard", "unit": unit, "quantity": needed / steps[unit], "waste": "0"} for unit in UNITS]
         plan = shopping_list(takeoff)
         least = next(amount for amount in range(needed, 6_000_000) if reached >> amount & 1)
-        assert [material["cost"] for material in plan["materials"]] == [least] * 3
+        assert [entry["cost"] for entry in plan["materials"]] == [least] * 3
 
 
 def check_hard_material():

@@ -6,7 +6,7 @@ import csv, gzip, io, random, urllib.parse
 from collections import defaultdict
 from concurrent.futures import ThreadPoolExecutor
 from fractions import Fraction
-from service import FIRST, SECOND, UNITS, add_job, call, check_material, import_catalog, read_json, two_servers
+from service import FIRST, SECOND, UNITS, add_job, call, check_entry, import_catalog, read_json, two_servers
 
 PRODUCTS, MATERIALS = 200_000, 1_000
 rng = random.Random(1)
@@ -74,12 +74,12 @@ def check_job(products):
     offers = defaultdict(list)
     for product in products:
         offers[product["material"]].append(product)
-    for line, material in zip(takeoff, plan["materials"], strict=True):
-        check_material([line], material, offers[line["material"]])
+    for line, entry in zip(takeoff, plan["materials"], strict=True):
+        check_entry([line], entry, offers[line["material"]])
 
     # The plain search takes a step for each cent and product, so it gets a sample of the lines.
-    for material in rng.sample([each for each in plan["materials"] if 20 < each["cost"] < 600], 12):
-        assert material["cost"] == lowest_price(offers[material["takeoff"]["material"]], material["needed"])
+    for entry in rng.sample([each for each in plan["materials"] if 20 < each["cost"] < 600], 12):
+        assert entry["cost"] == lowest_price(offers[entry["takeoff"]["material"]], entry["needed"])
 
     sheet = csv.DictReader(io.StringIO(call("GET", f"{url}.csv")[1].decode("utf-8-sig")))
     assert sum(Fraction(row["cost"]) for row in sheet) == plan["total"]

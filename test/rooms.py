@@ -3,7 +3,7 @@
 import csv, io, math, random
 from collections import defaultdict
 from fractions import Fraction
-from service import FIRST, SECOND, UNITS, add_job, call, check_material, import_catalog, read_json, two_servers, wanted
+from service import FIRST, SECOND, UNITS, add_job, call, check_entry, import_catalog, read_json, two_servers, wanted
 
 # JSON escapes each of these in 12 bytes, and matching a name takes each apart into three characters.
 LONGEST = "\N{MUSICAL SYMBOL EIGHTH NOTE}" * 200
@@ -29,13 +29,13 @@ def check_rooms(takeoff, products):
     entries, costs, rooms = defaultdict(list), {}, {}
     for at, line in enumerate(takeoff):
         entries[line["material"].title(), line["unit"]].append(at)
-    for positions, material in zip(entries.values(), plan["materials"], strict=True):
+    for positions, entry in zip(entries.values(), plan["materials"], strict=True):
         lines = [job["takeoff"][at] for at in positions]
-        check_material([takeoff[at] for at in positions], material, products)
-        costs.update(zip(positions, shares_of(material["cost"], lines)))
-        assert material["lines"] == [{**job["takeoff"][at], "cost": costs[at]} for at in positions]
-        assert (material["material"], material["unit"]) == (lines[0]["material"], lines[0]["unit"])
-        assert material.get("takeoff") == (lines[0] if len(lines) == 1 else None)
+        check_entry([takeoff[at] for at in positions], entry, products)
+        costs.update(zip(positions, shares_of(entry["cost"], lines)))
+        assert entry["lines"] == [{**job["takeoff"][at], "cost": costs[at]} for at in positions]
+        assert (entry["material"], entry["unit"]) == (lines[0]["material"], lines[0]["unit"])
+        assert entry.get("takeoff") == (lines[0] if len(lines) == 1 else None)
 
     for at, line in enumerate(takeoff):
         name = line["room"]

@@ -59,14 +59,14 @@ def wanted(line):
     return Fraction(str(line["quantity"])) * (1 + Fraction(line["waste"]))
 
 
-def check_material(lines, material, offers):
+def check_entry(lines, entry, offers):
     line = lines[0]
     step = 1 if line["unit"] == "piece" else Fraction(1, 10_000)
     needed = math.ceil(sum(map(wanted, lines)) / step) * step
-    purchases = [(each["packs"], each["product"]) for each in material["purchases"]]
+    purchases = [(each["packs"], each["product"]) for each in entry["purchases"]]
     covered = sum(packs * product["pack_size"] for packs, product in purchases)
-    assert material["needed"] == needed <= covered == material["covered"]
-    assert material["cost"] == sum(packs * product["price"] for packs, product in purchases)
+    assert entry["needed"] == needed <= covered == entry["covered"]
+    assert entry["cost"] == sum(packs * product["price"] for packs, product in purchases)
     for _, product in purchases:
         assert covered - product["pack_size"] < needed
         assert (product["material"], product["unit"]) == (line["material"].title(), line["unit"])
