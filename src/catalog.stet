@@ -8,8 +8,9 @@ import server/row
 import server/verbs { Verbs }
 import ./access { Bearer }
 import ./compressed { Compressed, Edition, Kept }
+import ./names
 import ./price_list
-import ./product { Product, StoredProduct, material_key }
+import ./product { Product, StoredProduct }
 
 pub fn add_routes(edit router: http.Router<Bearer>) {
   large = http.Options { cpu: 30s, memory: 1 << 30, time_limit: 5m }
@@ -123,7 +124,7 @@ fn save(staff: Staff<Bearer>, edit tx: Tx, edition: Edition) {
   tx.execute("delete from {products}")
   for batch in edition.products.chunks(2_000) {
     rows =
-      batch.map(product => StoredProduct { product, material_key: material_key(product.material) })
+      batch.map(product => StoredProduct { product, material_key: names.key(product.material) })
     _ = tx.insert_all(products, rows)
   }
 

@@ -9,7 +9,7 @@ import server/row
 import server/row_ids { Id, Searchable }
 import server/verbs { Verbs }
 import ./access { Bearer, Jobs }
-import ./product { Name }
+import ./names { Name }
 import ./takeoff { Line, Takeoff }
 
 pub fn add_routes(edit router: http.Router<Bearer>) {

@@ -1,12 +1,13 @@
 // Chooses the packs for one entry. There are two methods for the cheapest mix, in mix_search.stet
 // and mix_table.stet, and `cheapest_mix` picks between them.
 import json { Json }
-import ./mix_search
 import ./measure { Need, Unit }
-import ./mixes { Pack, can_buy, is_cheapest, mix_price, mix_size, price_alone }
-import ./product { Product, material_key }
-import ./refusals { Reason }
+import ./mix_search
 import ./mix_table
+import ./mixes { Pack, can_buy, is_cheapest, mix_price, mix_size, price_alone }
+import ./names
+import ./product { Product }
+import ./refusals { Reason }
 
 part proofs/packs
 
@@ -67,7 +68,7 @@ pub spec fn has_many_mixes(catalog: [Product], material: Str, unit: Unit, needed
 }
 
 pub fn supplies(product: Product, material: Str, unit: Unit) -> Bool {
-  product.unit == unit and material_key(product.material) == material_key(material)
+  product.unit == unit and names.key(product.material) == names.key(material)
 }
 
 // Returns the cheapest mix of packs from `catalog` that covers the quantity needed.

@@ -3,8 +3,9 @@ import format { Flat }
 import json { Json }
 import ./groups
 import ./measure { Amount, Cost, Money, Need, Unit }
+import ./names { Name }
 import ./packs { Purchase, are_from, covered, has_many_mixes, has_no_spare, is_sold, price_of }
-import ./product { Name, Product, material_key }
+import ./product { Product }
 import ./refusals { Reason, Unplanned }
 import ./rooms { Room, are_rooms_of, cents_of }
 import ./shares { are_fair, favor_largest_losses }
@@ -132,7 +133,7 @@ pub fn for_takeoff(lines: [Line], products: [Product]) -> Plan {
     any earlier: List<Entry> { is_refused_after(earlier, at, reason, lines, products) }
   }
 
-  by_material = products.group_by(product => material_key(product.material))
+  by_material = products.group_by(product => names.key(product.material))
   var entries = List<Entry>(), total: Cost = 0
   for at, entry_lines in takeoff.group_by_entry(lines) {
     invariant entries.size == at and are_right(entries, lines, products)
@@ -140,7 +141,7 @@ pub fn for_takeoff(lines: [Line], products: [Product]) -> Plan {
 
     first = entry_lines[0]
     prove entry_lines == lines_of_entry(keys[at], lines) and first.entry_key() == keys[at]
-    offers: [Product] = by_material.get(material_key(first.material)) else []
+    offers: [Product] = by_material.get(names.key(first.material)) else []
     prove every product in offers { products.has(product) }
     prove every product in products {
       if product.is_for(first.material, first.unit) { offers.has(product) }
@@ -151,7 +152,7 @@ pub fn for_takeoff(lines: [Line], products: [Product]) -> Plan {
       filter_keeps_count(
         products,
         offers,
-        product => material_key(product.material) == material_key(first.material),
+        product => names.key(product.material) == names.key(first.material),
         product => product.is_for(first.material, first.unit),
       )
     }

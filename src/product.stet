@@ -2,12 +2,8 @@
 import csv { Csv }
 import json { Json }
 import sql { Row }
-import unicode
 import ./measure { PackSize, Price, Unit }
-
-pub type Name = Text
-  where it.char_count() <= 200, "can't be over 200 characters",
-    not unicode.trim(it).is_empty(), "can't be blank"
+import ./names { Name }
 
 // One pack, which holds `pack_size` of a material and costs `price`.
 pub data Product {
@@ -23,19 +19,10 @@ pub Product is Csv
 pub Product is Json
 pub Product is Row { keyed_by = ["sku"] }
 
-// Names of materials match whatever their case and spacing, so "MDF  board" is "mdf board". Each
-// product's key is stored, so a change to this needs a migration.
-pub fn material_key(material: Str) -> Text { unicode.words(unicode.name_key(material)).join(" ") }
-
-// Two names are the same if they have the same words, whatever their case and the space between
-// them. The claims use this and the code doesn't, so that a slip in `material_key` can't change
-// both. It isn't a `spec fn`, since the prover couldn't then suppose that its calls return.
-pub fn wording(name: Str) -> Text { unicode.words(unicode.name_key(name)).join(" ") }
-
 // Whether a line with this material and unit may buy the product.
 pub spec fn Product.is_for(self, material: Str, unit: Unit) -> Bool {
   opaque
-  @unit == unit and wording(@material) == wording(material)
+  @unit == unit and names.wording(@material) == names.wording(material)
 }
 
 pub data StoredProduct { product: Product, material_key: Text }

@@ -2,7 +2,7 @@
 import json { Json }
 import ./groups
 import ./measure { Cost, Money }
-import ./product { Name }
+import ./names { Name }
 import ./takeoff { PricedLine }
 
 // `room` is none for the lines that have no room.

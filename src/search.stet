@@ -6,7 +6,8 @@ import server/http { SignedIn }
 import server/owned
 import server/verbs { Verbs }
 import ./access { Bearer }
-import ./product { Product, StoredProduct, material_key }
+import ./names
+import ./product { Product, StoredProduct }
 
 pub fn add_routes(edit router: http.Router<Bearer>) {
   router.with(http.Options { time_limit: 10s }, group => group.read("GET /products", search))
@@ -40,5 +41,5 @@ fn products() -> db_query.Table {
 
 // A search finds the same products for a material as a takeoff does.
 fn as_material_key(value: filters.Value) -> filters.Value {
-  if value is :text(material) { :text(material_key(material)) } else { value }
+  if value is :text(material) { :text(names.key(material)) } else { value }
 }

@@ -9,8 +9,9 @@ import ./access { Bearer }
 import ./catalog
 import ./jobs
 import ./measure { Cost }
+import ./names
 import ./plan { Entry, Plan }
-import ./product { Product, material_key }
+import ./product { Product }
 import ./rooms { Room }
 import ./takeoff { PricedLine }
 
@@ -55,7 +56,7 @@ fn shopping_list(caller: SignedIn<Bearer>, request: http.Request, id: Int) -> Sh
 
   (job, catalog_version, products) = db.snapshot(tx => {
     job = jobs.find_job(caller, edit tx, id)
-    keys = job.takeoff.map(line => material_key(line.material))
+    keys = job.takeoff.map(line => names.key(line.material))
     products = tx.all<Product>(
       "select * from {access.products()} where material_key = any({keys}) order by sku"
     )

@@ -5,7 +5,7 @@ import json { Json }
 import sql { Row }
 import ./groups
 import ./measure { Cost, Quantity, Unit }
-import ./product { Name, material_key, wording }
+import ./names { Name }
 import ./wants { Sum }
 import ./waste { Waste }
 
@@ -25,16 +25,16 @@ pub type EntryKey = (Text, Unit)
 
 // Lines are bought together if this is the same.
 pub fn Line.entry_key(self) -> EntryKey {
-  claim result.0 == wording(@material) and result.1 == @unit
+  claim result.0 == names.wording(@material) and result.1 == @unit
 
-  (material_key(@material), @unit)
+  (names.key(@material), @unit)
 }
 
 // Rooms match as materials do, and having no room counts as one more.
 pub fn Line.room_key(self) -> Text? {
-  claim if @room is some(room) { result == wording(room) } else { result is none }
+  claim if @room is some(room) { result == names.wording(room) } else { result is none }
 
-  material_key(try @room)
+  names.key(try @room)
 }
 
 // Each material and unit once, in the order of their first lines.
