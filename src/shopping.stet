@@ -1,5 +1,4 @@
 // A job's shopping list, which is worked out from the current catalog each time it's asked for.
-import csv
 import json { Json }
 import server/db { Db, Tx }
 import server/http { SignedIn }
@@ -13,7 +12,8 @@ import ./names
 import ./plan { Entry, Plan }
 import ./product { Product }
 import ./rooms { Room }
-import ./takeoff { PricedLine }
+import ./spreadsheets
+import ./takeoff
 
 pub fn add_routes(edit router: http.Router<Bearer>) {
   router.with(http.Options { cpu: 30s, memory: 1 << 30, time_limit: 1m }, group => {
@@ -27,7 +27,7 @@ data ShoppingList {
   job: Text,
   catalog_version: Text,
   materials: List<Entry>,
-  lines: List<PricedLine> = [],
+  lines: List<takeoff.PricedLine> = [],
   rooms: List<Room>,
   total: Cost,
 }
@@ -72,71 +72,10 @@ fn shopping_list(caller: SignedIn<Bearer>, request: http.Request, id: Int) -> Sh
 
 fn download(caller: SignedIn<Bearer>, request: http.Request, id: Int) -> http.Response {
   list = shopping_list(caller, request, id)
-  sheets.download("shopping-list-{id}.csv", as_sheet(list.materials))
-}
-
-// One row for each product. There's no row for the total, so that the cost column can be summed.
-fn as_sheet(entries: [Entry]) -> csv.Writer {
-  // Only :codes protects such a SKU, but it puts a ' before every SKU that has a digit.
-  has_date =
-    entries.any(entry => entry.purchases.any(purchase => reads_as_date(purchase.product.sku)))
-  skus: csv.ColumnFormat = if has_date { :codes } else { :words }
-  var sheet = csv.Writer.for_people(',', columns: [:words, skus, :words])
-  sheet.write_row(["material", "sku", "name", "unit", "pack_size", "packs", "price", "cost"])
-  for entry in entries {
-    for purchase in entry.purchases {
-      product = purchase.product
-      cost = plan.cost_of([purchase]) else panic("one purchase costs no more than the total")
-      sheet.write_row([
-        entry.material,
-        product.sku,
-        product.name,
-        product.unit.name,
-        product.pack_size.text().without_trailing_zeros(),
-        "{purchase.packs}",
-        "{product.price}",
-        "{cost}",
-      ])
-    }
-  }
-
-  sheet
-}
-
-const months: List<Text> = [
-  "january", "february", "march", "april", "may", "june", "july", "august", "september", "october",
-  "november", "december",
-]
-
-// Whether a spreadsheet could take the SKU for a date, as it would MAR12 or 1-Sept.
-fn reads_as_date(sku: Str) -> Bool {
-  letters = sku.bytes.filter(byte => byte.is_letter()).lower_ascii()
-  letters.size >= 3
-    and months.any(month => month.bytes.starts_with(letters))
-    and sku.bytes.any(byte => byte.is_digit())
+  sheets.download("shopping-list-{id}.csv", spreadsheets.of_purchases(list.materials))
 }
 
 fn download_rooms(caller: SignedIn<Bearer>, request: http.Request, id: Int) -> http.Response {
   list = shopping_list(caller, request, id)
-  sheets.download("rooms-{id}.csv", as_rooms_sheet(list.lines))
-}
-
-// One row for each line, and none for the total.
-fn as_rooms_sheet(lines: [PricedLine]) -> csv.Writer {
-  // A waste factor is :words, or a spreadsheet would take 1/10 for a date.
-  var sheet = csv.Writer.for_people(',', columns: [:words, :words, :general, :general, :words])
-  sheet.write_row(["room", "material", "unit", "quantity", "waste", "cost"])
-  for priced in lines {
-    line = priced.line.value
-    sheet.write_row([
-      line.room else "",
-      line.material,
-      line.unit.name,
-      line.quantity.text().without_trailing_zeros(),
-      "{line.waste}",
-      "{priced.cost}",
-    ])
-  }
-
-  sheet
+  sheets.download("rooms-{id}.csv", spreadsheets.of_lines(list.lines))
 }

@@ -1,3 +1,4 @@
+import csv
 import keys
 import tasks
 import server/scenarios { Reply, TestClient }
