@@ -29,8 +29,12 @@ pub data Entry {
 
 pub Entry is Json
 
-// `lines` has the lines of all the entries, in the takeoff's order.
-pub data Plan { entries: List<Entry>, lines: List<PricedLine>, rooms: List<Room>, total: Cost }
+// What to buy, and what each room and the whole job cost.
+pub data Bill { entries: List<Entry>, rooms: List<Room>, total: Cost }
+pub Bill is Json { entries as "materials" }
+
+// `lines` has the lines of all the bill's entries, in the takeoff's order.
+pub data Plan { bill: Bill, lines: List<PricedLine> }
 
 // Whether buying these would do for an entry's lines: they're its own products, and nobody runs out
 // on site, since they hold every room's takeoff and waste before any rounding.
@@ -119,14 +123,14 @@ spec fn is_refused_after(
 pub fn for_takeoff(lines: [Line], products: [Product]) -> Plan {
   spec keys = entry_keys(lines)
   claim if succeeds {
-    result.entries.size == keys.size and are_right(result.entries, lines, products)
+    result.bill.entries.size == keys.size and are_right(result.bill.entries, lines, products)
   }
 
-  claim if succeeds { result.total.units == total_of(result.entries) }
-  claim if succeeds { are_priced_by(result.lines, lines, result.entries) }
-  claim if succeeds { are_rooms_of(result.rooms, result.lines) }
+  claim if succeeds { result.bill.total.units == total_of(result.bill.entries) }
+  claim if succeeds { are_priced_by(result.lines, lines, result.bill.entries) }
+  claim if succeeds { are_rooms_of(result.bill.rooms, result.lines) }
   claim if succeeds {
-    result.rooms.sum(each => each.cost.units) == result.total.units
+    result.bill.rooms.sum(each => each.cost.units) == result.bill.total.units
   }
 
   claim if fails Unplanned { at, reason } {
@@ -178,7 +182,7 @@ pub fn for_takeoff(lines: [Line], products: [Product]) -> Plan {
   proof have_the_lines(entries, lines, products)
   priced = in_takeoff_order(lines, entries)
   proof lines_add_up(priced, lines, entries)
-  Plan { entries, lines: priced, rooms: rooms.add_up(priced), total }
+  Plan { bill: Bill { entries, rooms: rooms.add_up(priced), total }, lines: priced }
 }
 
 // These are the takeoff's lines in order, each at the cost that it has in its entry.

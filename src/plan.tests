@@ -13,13 +13,13 @@ test "no mix of real sheets is cheaper, for a cupboard or for 500 square meters"
   ]
   area: Quantity = each(0.4, 2.9768, 2.9769, 148.8399, 148.8401, 499.9999, 500)
   plan = for_takeoff([line("Board", :m2, area)], sheets)
-  expect plan.total.units == model.lowest_cents(sheets, area.units)
+  expect plan.bill.total.units == model.lowest_cents(sheets, area.units)
 }
 
 test "each line of a job at real sizes costs what a plain search says" {
   example = model.example(u64(each(0..40)))
   plan = for_takeoff(example.takeoff, example.catalog)
-  expect plan.entries.map(entry => entry.cost.units) == example.cents
+  expect plan.bill.entries.map(entry => entry.cost.units) == example.cents
 }
 
 test "splitting lines between rooms and shuffling them buys the same packs" {
@@ -44,12 +44,13 @@ test "splitting lines between rooms and shuffling them buys the same packs" {
   rng.shuffle(edit split)
   (before, after) =
     (for_takeoff(example.takeoff, example.catalog), for_takeoff(split, example.catalog))
-  expect after.entries.size == before.entries.size
-  for entry in before.entries {
-    expect after.entries.any(other => other.purchases == entry.purchases)
+  expect after.bill.entries.size == before.bill.entries.size
+  for entry in before.bill.entries {
+    expect after.bill.entries.any(other => other.purchases == entry.purchases)
   }
 
-  expect after.rooms.size == 4 and after.rooms.sum(room => room.cost.units) == example.cents.sum()
+  expect after.bill.rooms.size == 4
+    and after.bill.rooms.sum(room => room.cost.units) == example.cents.sum()
 }
 
 // Puts a run of any kinds of white space between the words, and maybe around them.
@@ -67,10 +68,10 @@ fn respaced(name: Str, edit rng: random.Rng) -> Text {
 
 // Each SKU that's bought and how many packs, and then what each room costs.
 fn outcome(plan: Plan) -> Text {
-  bought = plan.entries.map(
+  bought = plan.bill.entries.map(
     entry => entry.purchases.map(purchase => "{purchase.packs} {purchase.product.sku}")
   )
-  "{bought} {plan.rooms.map(room => room.cost)}"
+  "{bought} {plan.bill.rooms.map(room => room.cost)}"
 }
 
 test "the space between a name's words never changes what's bought, or what a room costs" {
@@ -84,7 +85,7 @@ test "the space between a name's words never changes what's bought, or what a ro
 
   var takeoff = example.takeoff + example.takeoff
   before = for_takeoff(takeoff, example.catalog)
-  expect before.rooms.size == Set.of(takeoff.map(wanted => copy wanted.room)).size
+  expect before.bill.rooms.size == Set.of(takeoff.map(wanted => copy wanted.room)).size
   for edit product in example.catalog { product.material = respaced(product.material, edit rng) }
   for edit wanted in takeoff {
     wanted.material = respaced(wanted.material, edit rng)
@@ -99,11 +100,11 @@ test "sheets that are sold by the square meter, and by the pallet at 5% off, are
     [60, 90, 120, 122].flat_map(width => [180, 240, 244, 270, 305].map(length => width * length))
 
   // The total is from a plain search, which is too slow to run here.
-  expect for_takeoff([line("Panel", :m2, 1_407.33)], panels(sizes, 4_500)).total == 60_166.35
+  expect for_takeoff([line("Panel", :m2, 1_407.33)], panels(sizes, 4_500)).bill.total == 60_166.35
 }
 
 fn cost_with_a_tenth_more(quantity: Quantity, products: [Product]) -> Cost {
-  for_takeoff([line("Panel", :m2, quantity, "1/10")], products).total
+  for_takeoff([line("Panel", :m2, quantity, "1/10")], products).bill.total
 }
 
 test "an ordinary job is planned from nine sizes of sheet and their pallets" {
@@ -137,7 +138,7 @@ test "a supplier who charges by the unit, with discounts for bulk, always gets a
   offers = model.offers_at_one_rate(edit rng, unit)
   quantity = Amount.units(rng.between(100_000, 1_000_000) * Int(10).pow(rng.below(4)))
   plan = for_takeoff([line("Stock", unit, quantity)], offers)
-  expect plan.entries[0].covered >= quantity
+  expect plan.bill.entries[0].covered >= quantity
 }
 
 test "a tie in price gets the same mix whatever the order of the catalog" {
@@ -182,7 +183,7 @@ test "the largest total is planned, and a cent more is refused" {
   expect for_takeoff(
     lines + [nails],
     catalog + [offer("N", "Nails", :piece, 1, 8_999_999.99)],
-  ).total == 9_999_999_999_999.99
+  ).bill.total == 9_999_999_999_999.99
   expect for_takeoff(
     lines + [nails],
     catalog + [offer("N", "Nails", :piece, 1, 9_000_000)],
