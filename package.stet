@@ -10,7 +10,7 @@ limits src/main.stet
   nobody may use db.unchecked
 
   // The library's other opt-outs could reach another estimator's rows.
-  only src/catalog may use db.bulk_transaction
+  only src/imports may use db.bulk_transaction
   only src/access may use auth.by_hash_with_id, auth.by_proof_lookup_with_id
   only src/main may use Tls.any_name, Tls.any_trust
   nobody may use other opt-outs

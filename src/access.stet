@@ -98,7 +98,7 @@ pub fn products_for_staff(staff: Staff<Bearer>) -> sql.Writable<Products, sql.Ev
   Products.whole().for_staff(staff)
 }
 
-// This table has one row, which says which import the products came from.
+// This table has one row, which has the products' version. Imports and corrections change it.
 pub type Catalog {}
 pub data CatalogVersion is Row { version: Text }
 

@@ -7,8 +7,7 @@ import server/compression { Precompressed }
 import server/http
 import ./product { Product }
 
-// An import's version is a digest of the products, so importing the same ones again doesn't change
-// it. A correction makes a new one from the last.
+// The products as they were at one version.
 pub data Edition is Json { version: Text, products: List<Product> }
 
 pub type Compressed { pub readonly version: Text, response: Precompressed }
@@ -56,7 +55,8 @@ pub fn Shelf.keep(edit self, take compressed: Frozen<Compressed>) {
 pub locked port Kept = Shelf { last_kept, last_turn, begin_turn, kept_after, keep }
 pub locked port Turns = Semaphore
 
-// Another server may have imported since, so a caller has to say which version is current.
+// An import or a correction may have changed the version since, so the caller says which is
+// current.
 pub fn find(version: Str) -> Frozen<Compressed>? {
   kept = try Kept.last_kept()
   if kept.version == version { kept } else { none }

@@ -1,21 +1,17 @@
 // Staff correct one product's price, between imports.
 import error
-import json { Json }
 import sql
 import server/db { Db, Tx }
 import server/http { Staff }
 import server/verbs { Verbs }
 import ./access { Bearer }
-import ./catalog
-import ./measure { Price }
-import ./product { Product }
+import ./product { Correction, Product }
+import ./versions
 
 pub fn add_routes(edit router: http.Router<Bearer>) {
   // A retry just sets the price again, so this isn't a `change`, which would keep its reply.
   router.write("PATCH /products", correct_price)
 }
-
-data Correction is Json { sku: Text, price: Price }
 
 fn correct_price(staff: Staff<Bearer>, correction: Correction) -> Product {
   // It's saved as it was sent, in one transaction, and the reply waits until that has committed.
@@ -62,11 +58,9 @@ fn save(staff: Staff<Bearer>, edit tx: Tx, correction: Correction) -> Product {
   stored = find(edit tx, correction.sku)
   if stored.price == correction.price { return stored }
 
-  // The version is what tells each server and client that its copy of the catalog is stale. It's
-  // written first, as in an import, since that locks the row on which they take turns. If another
-  // writer has committed since `stored` was read, this transaction is run again.
-  version = next_version(catalog.current_version(edit tx), correction)
-  tx.must_change("update {access.catalog_for_staff(staff)} set version = {version}")
+  // If another writer has committed since `stored` was read, this transaction is run again.
+  version = versions.after_correction(versions.current(edit tx), correction)
+  versions.lock_and_set(staff, edit tx, version)
 
   corrected = Product { ..stored, price: correction.price }
   tx.save(access.products_for_staff(staff), stored, corrected)
@@ -74,8 +68,3 @@ fn save(staff: Staff<Bearer>, edit tx: Tx, correction: Correction) -> Product {
 }
 
 fn find(edit tx: Tx, sku: Str) -> Product { error.found(tx.find<Product>(access.products(), sku)) }
-
-// The last version and the correction settle every price, so the other products needn't be read.
-fn next_version(last: Str, correction: Correction) -> Text {
-  catalog.digest("{last} {json.encode(correction)}")
-}

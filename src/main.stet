@@ -13,10 +13,11 @@ import server/owned
 import server/tables
 import ./access { Bearer, Role }
 import ./accounts
-import ./catalog
 import ./compressed { Kept, Shelf, Turns }
 import ./corrections
 import ./database
+import ./fetches
+import ./imports
 import ./jobs
 import ./search
 import ./shopping
@@ -41,8 +42,8 @@ claim never uses tables.OfParent.under except [access.lines_of]
 claim never uses tables.OfParent.whole
 
 // Only an import and a correction write the catalog, and only inside a transaction.
-claim never uses tables.Unowned.whole except [catalog.save, corrections.save]
-claim before catalog.save(_, _, _) inside db.bulk_transaction { true }
+claim never uses tables.Unowned.whole except [imports.save, corrections.save]
+claim before imports.save(_, _, _) inside db.bulk_transaction { true }
 claim before corrections.save(_, _, _) inside db.transaction { true }
 
 // Every route writes products as a caller who was let in to that request as staff.
@@ -69,7 +70,8 @@ claim before access.hold_token(caller, _) inside http.run_route {
 
 fn add_routes(edit router: http.Router<Bearer>) {
   accounts.add_routes(edit router)
-  catalog.add_routes(edit router)
+  fetches.add_routes(edit router)
+  imports.add_routes(edit router)
   corrections.add_routes(edit router)
   search.add_routes(edit router)
   jobs.add_routes(edit router)

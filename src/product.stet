@@ -28,6 +28,10 @@ pub spec fn Product.is_for(self, material: Str, unit: Unit) -> Bool {
 pub data StoredProduct { product: Product, material_key: Text }
 pub StoredProduct is Row
 
+// A new price for one product.
+pub data Correction { sku: Text, price: Price }
+pub Correction is Json
+
 // Compares prices for the same amount, without dividing. In a tie the larger pack is better, since
 // there are fewer to carry, and then the lower SKU, so that a catalog's order doesn't matter.
 pub fn Product.is_better_value_than(self, other: Product) -> Bool {

@@ -6,12 +6,12 @@ import server/http { SignedIn }
 import server/sheets
 import server/verbs { Verbs }
 import ./access { Bearer }
-import ./catalog
 import ./jobs
 import ./names
 import ./plan { Bill, Plan }
 import ./product { Product }
 import ./spreadsheets
+import ./versions
 
 pub fn add_routes(edit router: http.Router<Bearer>) {
   router.with(http.Options { cpu: 30s, memory: 1 << 30, time_limit: 1m }, group => {
@@ -72,7 +72,7 @@ fn plan_job(caller: SignedIn<Bearer>, request: http.Request, id: Int) -> Planned
     products = tx.all<Product>(
       "select * from {access.products()} where material_key = any({keys}) order by sku"
     )
-    (job, catalog.current_version(edit tx), products)
+    (job, versions.current(edit tx), products)
   })
 
   made = request.compute(() => {
