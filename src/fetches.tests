@@ -16,7 +16,7 @@ fn fetch_gzipped() -> Reply {
   admin().with_header("accept-encoding", "gzip").get("/catalog")
 }
 
-fn count_restores(since: scenarios.Checkpoint) -> Int {
+fn count_loads(since: scenarios.Checkpoint) -> Int {
   since.log_lines().count(line => line.contains("compressed the stored catalog"))
 }
 
@@ -29,7 +29,7 @@ test "the catalog is compressed as it's imported, and sent that way to clients t
     expect plain.text_at("version") == version and plain.int_at("products.size") == 50
     expect gzipped.header("content-encoding") == "gzip"
     expect gzipped.bytes().size < plain.bytes().size / 4
-    expect count_restores(since) == 0
+    expect count_loads(since) == 0
     expect anonymous().get("/catalog").status() == 401
   })
 }
@@ -56,6 +56,6 @@ test "after a restart, a crowd gets the same catalog, which is compressed once" 
     start([])
     since = checkpoint()
     expect tasks.map_index(5, _ => fetch_gzipped().bytes()).all(bytes => bytes == before)
-    expect count_restores(since) == 1
+    expect count_loads(since) == 1
   })
 }

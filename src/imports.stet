@@ -4,7 +4,8 @@ import server/db { Tx }
 import server/http { Staff }
 import server/verbs { Verbs }
 import ./access { Bearer }
-import ./compressed { Compressed, Edition, Kept }
+import ./compressed { Compressed, Edition }
+import ./fetches { Kept }
 import ./names
 import ./price_list
 import ./product { StoredProduct }
@@ -36,11 +37,7 @@ fn replace_catalog(staff: Staff<Bearer>, request: http.Request, body: http.Body)
 
   edition = request.compute(() => Frozen.of(read_edition(body.bytes)))
   ready = request.compute(() => Frozen.of(Compressed(edition)))
-  compressed.in_turn(() => {
-    db.bulk_transaction(tx => save(staff, edit tx, edition))
-    Kept.keep(ready)
-  })
-
+  fetches.save_and_keep(ready, () => db.bulk_transaction(tx => save(staff, edit tx, edition)))
   Imported { version: edition.version, products: edition.products.size }
 }
 

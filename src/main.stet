@@ -13,10 +13,9 @@ import server/owned
 import server/tables
 import ./access { Bearer, Role }
 import ./accounts
-import ./compressed { Kept, Shelf, Turns }
 import ./corrections
 import ./database
-import ./fetches
+import ./fetches { Kept, RefreshLock, Shelf }
 import ./imports
 import ./jobs
 import ./search
@@ -101,7 +100,7 @@ pub fn main() {
 
   // Up to four cores serve requests. They share what's created above, and the database's
   // connections. Each has its own copy of anything that's created inside this call.
-  with Kept = Shelf(), Turns = Semaphore(1) {
+  with Kept = Shelf(), RefreshLock = Semaphore(1) {
     cores.each(config.core_count(port), _ => {
       with Db = opened {
         http.serve(
