@@ -1,11 +1,11 @@
-import json
 import keys
 import tasks
-import server/scenarios { Reply, TestClient, anonymous, kill, set_peer, start, wait }
+import server/scenarios { TestClient, anonymous, kill, start }
 import ./scenes {
-  add_account, add_estimator, admin, import_catalog, import_sample_catalog, job_body, json_line_in,
+  add_account, add_estimator, admin, correct, import_sample_catalog, job_body, json_line_in,
   search_products, skus, stored_rows, test_keys, with_awkward_catalog, with_server, with_token,
 }
+import ./two_trims { Sku, import_at, json_at, priced }
 
 with scenarios
 with Keys, keys.KeyChecks = test_keys()
@@ -23,10 +23,6 @@ fn with_saved_job(scene: fn(TestClient)) {
     expect bought(ann) == "1 B-10 for 85.00"
     scene(ann)
   })
-}
-
-fn correct(sku: Str, price: Str, client: TestClient = admin()) -> Reply {
-  client.patch("/products", "\{\"sku\":{json.quote(sku)},\"price\":{price}}")
 }
 
 fn bought(ann: TestClient) -> Text {
@@ -155,25 +151,9 @@ test "a correction ends a client's copy of the catalog, unless the price is as i
 
 // ## Against a model, at the same time, and with faults
 
-type Sku = a | b | unknown
 type Dollars = Int where -1 <= it <= 2
 type Step = by_staff(Sku, Dollars) | by_estimator(Sku, Dollars) | reimport(Bool) | restart
 type Steps = List<Step> where it.size <= 12
-
-// Two products that differ only in their SKUs and prices, as CSV rows and as JSON.
-fn rows_at(prices: Map<Sku, Int>) -> List<Text> {
-  prices.map((sku, price) => "{sku.name},Trim,Trim,m,2.4,{price}")
-}
-
-fn json_at(prices: Map<Sku, Int>) -> Text {
-  fields = `"name":"Trim","material":"Trim","unit":"m","pack_size":2.4000`
-  products = prices.map((sku, price) => "\{\"sku\":\"{sku.name}\",{fields},\"price\":{price}.00}")
-  "[{products.join(",")}]"
-}
-
-fn import_at(prices: Map<Sku, Int>) -> Reply { import_catalog(rows_at(prices).map(row => row[..])) }
-
-fn priced(a: Int, b: Int) -> Map<Sku, Int> { Map.of_pairs([(Sku.a, a), (Sku.b, b)]) }
 
 // Whether a search and the compressed catalog both have just these products.
 fn is_served(prices: Map<Sku, Int>) -> Bool {
@@ -249,65 +229,5 @@ test "whatever fails during a correction, the catalog that's sent is the one tha
       simulate(() => tasks.all(() => correct("a", "2"), () => admin().get("/catalog")))
     expect is_served(priced(2, 1))
       or (is_served(priced(1, 1)) and corrected.end is not :status(200))
-  })
-}
-
-data Fetch { sent_at: Moment, took: Duration, dollars: Int }
-
-fn timed_fetch() -> Fetch {
-  sent_at = Clock.now()
-  reply = admin().get("/catalog")
-  dollars = reply.json_at("products.0.price").trim_suffix(".00").to_int() else panic("it's whole")
-  expect reply.json_at("products") == json_at(priced(dollars, 0))
-  Fetch { sent_at, took: Clock.now() - sent_at, dollars }
-}
-
-// Raises a price by a dollar at a time, and returns when each was answered.
-fn run_of_corrections(gap: Duration) -> List<Moment> {
-  List.filled_by(25, at => {
-    wait(gap)
-    expect correct("a", "{at + 2}").status() == 200
-    Clock.now()
-  })
-}
-
-// Compressing takes none of a test's time, so a slow database stands in for a large catalog.
-test "however often corrections and fetches come, a fetch is fresh and doesn't queue for long" {
-  set_time_limit(5m)
-  (correction_gap, fetch_gap) = (each(0ms, 30ms, 300ms), each(20ms, 70ms))
-  with_server(() => {
-    _ = import_at(priced(0, 0))
-    expect correct("a", "1").status() == 200
-    set_peer("sql", :slow(20ms))
-    first = timed_fetch()
-    (answers, fetches) = tasks.all(
-      () => run_of_corrections(correction_gap),
-      () => tasks.map_index(40, at => {
-        wait(fetch_gap * at)
-        timed_fetch()
-      }),
-    )
-    for fetch in fetches {
-      expect fetch.dollars >= 1 + answers.count(answered_at => answered_at <= fetch.sent_at)
-      expect fetch.took <= first.took * 3
-    }
-  })
-}
-
-test "a client who gives up on a fetch doesn't make those behind it start again" {
-  with_server(() => {
-    _ = import_at(priced(0, 0))
-    expect correct("a", "1").status() == 200
-    set_peer("sql", :slow(20ms))
-    first = timed_fetch()
-    expect correct("a", "2").status() == 200
-    (abandoned, behind) = tasks.all(
-      () => admin().with_timeout(first.took * 2 / 3).get("/catalog"),
-      () => {
-        wait(first.took / 2)
-        timed_fetch()
-      },
-    )
-    expect abandoned.end is not :status(200) and behind.dollars == 2 and behind.took < first.took
   })
 }

@@ -1,7 +1,8 @@
 import keys
 import tasks
-import server/scenarios { Reply, anonymous, checkpoint, kill, start }
-import ./scenes { admin, import_catalog, test_keys, with_server }
+import server/scenarios { Reply, anonymous, checkpoint, kill, set_peer, start, wait }
+import ./scenes { admin, correct, import_catalog, test_keys, with_server }
+import ./two_trims { import_at, json_at, priced }
 
 with scenarios
 with Keys, keys.KeyChecks = test_keys()
@@ -57,5 +58,67 @@ test "after a restart, a crowd gets the same catalog, which is compressed once" 
     since = checkpoint()
     expect tasks.map_index(5, _ => fetch_gzipped().bytes()).all(bytes => bytes == before)
     expect count_loads(since) == 1
+  })
+}
+
+// ## During corrections
+
+data Fetch { sent_at: Moment, took: Duration, dollars: Int }
+
+fn timed_fetch() -> Fetch {
+  sent_at = Clock.now()
+  reply = admin().get("/catalog")
+  dollars = reply.json_at("products.0.price").trim_suffix(".00").to_int() else panic("it's whole")
+  expect reply.json_at("products") == json_at(priced(dollars, 0))
+  Fetch { sent_at, took: Clock.now() - sent_at, dollars }
+}
+
+// Raises a price by a dollar at a time, and returns when each was answered.
+fn run_of_corrections(gap: Duration) -> List<Moment> {
+  List.filled_by(25, at => {
+    wait(gap)
+    expect correct("a", "{at + 2}").status() == 200
+    Clock.now()
+  })
+}
+
+// Compressing takes none of a test's time, so a slow database stands in for a large catalog.
+test "however often corrections and fetches come, a fetch is fresh and doesn't queue for long" {
+  set_time_limit(5m)
+  (correction_gap, fetch_gap) = (each(0ms, 30ms, 300ms), each(20ms, 70ms))
+  with_server(() => {
+    _ = import_at(priced(0, 0))
+    expect correct("a", "1").status() == 200
+    set_peer("sql", :slow(20ms))
+    first = timed_fetch()
+    (answers, fetches) = tasks.all(
+      () => run_of_corrections(correction_gap),
+      () => tasks.map_index(40, at => {
+        wait(fetch_gap * at)
+        timed_fetch()
+      }),
+    )
+    for fetch in fetches {
+      expect fetch.dollars >= 1 + answers.count(answered_at => answered_at <= fetch.sent_at)
+      expect fetch.took <= first.took * 3
+    }
+  })
+}
+
+test "a client who gives up on a fetch doesn't make those behind it start again" {
+  with_server(() => {
+    _ = import_at(priced(0, 0))
+    expect correct("a", "1").status() == 200
+    set_peer("sql", :slow(20ms))
+    first = timed_fetch()
+    expect correct("a", "2").status() == 200
+    (abandoned, behind) = tasks.all(
+      () => admin().with_timeout(first.took * 2 / 3).get("/catalog"),
+      () => {
+        wait(first.took / 2)
+        timed_fetch()
+      },
+    )
+    expect abandoned.end is not :status(200) and behind.dollars == 2 and behind.took < first.took
   })
 }

@@ -99,6 +99,10 @@ pub const foreign_names: List<(Text, Text)> = [
   ("бРУС", "R-1"),
 ]
 
+pub fn correct(sku: Str, price: Str, client: TestClient = admin()) -> Reply {
+  client.patch("/products", "\{\"sku\":{json.quote(sku)},\"price\":{price}}")
+}
+
 // `more` is the rest of the query, such as "&limit=3".
 pub fn search_products(filter: Str, sort: Str = "", more: Str = "") -> Reply {
   admin().get("/products?filter={filter.percent_encode()}&sort={sort}{more}")
