@@ -52,6 +52,19 @@ fn find_bearer(hash: [u8; 32]) -> auth.LookupResult<Bearer> {
   :found(Bearer { account: owner.id, token_hash: copy hash[..] }, Int(owner.role))
 }
 
+// ## Holding a token
+//
+// Every write calls `hold_token` in its transaction, which locks the caller's account. Whichever of
+// these locks a request needs, it takes them in this order:
+// 1. Its server's `fetches.RefreshLock`, before the transaction begins.
+// 2. The catalog's row, by `versions.lock_and_set`, and then the products.
+// 3. The caller's account.
+// 4. Jobs and their lines, or another account.
+//
+// So a write to an account or a job holds the token first, while an import and a correction hold it
+// last. An import is long, and would otherwise hold up the token's replacement. A correction does
+// as an import does, or the two could deadlock.
+
 data StoredToken is Row { token_hash: List<u8>? }
 
 // Fails with 401 if the caller's token has been replaced since they signed in. Otherwise it can't
@@ -138,6 +151,8 @@ fn own_jobs(caller: SignedIn<Bearer>) -> sql.Writable<Jobs> {
 
 pub fn jobs_to_read(caller: SignedIn<Bearer>) -> sql.Rows<Jobs> { own_jobs(caller).read_only() }
 
+// This is only `own_jobs`, but reads use that too, and they hold no token. So writes have a name of
+// their own, which main.stet claims is never called before `hold_token`.
 pub fn jobs_to_change(caller: SignedIn<Bearer>) -> sql.Writable<Jobs> { own_jobs(caller) }
 
 pub type TakeoffLines {}

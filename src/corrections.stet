@@ -25,7 +25,7 @@ fn correct_price(staff: Staff<Bearer>, correction: Correction) -> Product {
   db.transaction(tx => {
     corrected = save(staff, edit tx, correction)
 
-    // As in an import, the account is locked after the catalog, so the two can't deadlock.
+    // This has to come last. access.stet gives the order of locks.
     access.hold_token(http.caller_of_staff(staff), edit tx)
     corrected
   })

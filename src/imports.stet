@@ -57,6 +57,6 @@ fn save(staff: Staff<Bearer>, edit tx: Tx, edition: Edition) {
     _ = tx.insert_all(products, rows)
   }
 
-  // This comes last, so that a long import doesn't hold up the token's replacement.
+  // This has to come last. access.stet gives the order of locks.
   access.hold_token(http.caller_of_staff(staff), edit tx)
 }

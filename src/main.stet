@@ -58,7 +58,7 @@ claim never uses owned.Whole.for_staff except [
 
 // A request holds its caller's token before it can write an account or a job, so a token that has
 // been replaced can't. An import and a correction have claims of their own, since they hold it
-// last.
+// last. access.stet says why.
 claim before access.accounts_for_staff(_) inside http.run_route { access.hold_token returned _ }
 claim before access.jobs_to_change(_) inside http.run_route { access.hold_token returned _ }
 
